@@ -1,0 +1,24 @@
+// One flight's arrival or departure, and the minutes of the day.
+
+pub const minutes_per_day = 24 * 60
+
+// Minutes since midnight.
+pub type Minute = Int where 0 <= it < minutes_per_day
+
+pub table Direction | code: Str {
+  arrival           | "ARR"
+  departure         | "DEP"
+}
+
+pub data Movement { minute: Minute, flight: Text, direction: Direction }
+
+// Shows a movement as a schedule file has it, such as 07:05 ARR BA123.
+pub Movement is Shown {
+  fn text(self) -> Text { "{clock_time(@minute)} {@direction.code} {@flight}" }
+}
+
+pub fn clock_time(minute: Minute) -> Text {
+  "{(minute / 60).zero_pad(2)}:{(minute % 60).zero_pad(2)}"
+}
+
+expect clock_time(0) == "00:00" and clock_time(425) == "07:05" and clock_time(1439) == "23:59"
