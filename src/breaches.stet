@@ -1,0 +1,121 @@
+// Checks every rolling window of a day against the limits.
+import ./counts { Measure }
+import ./day { Day, Span, Window, held_by, is_in_time_order, is_measured }
+import ./limits { Limits }
+import ./movement { Movement, minutes_per_day }
+
+// One limit that one window is over. The window's earliest movements use up the limit, and `beyond`
+// has the rest.
+pub data Breach { window: Window, measure: Measure, limit: Size, beyond: List<Movement> }
+
+pub fn Breach.count(self) -> Int { @limit + @beyond.size }
+
+// Returns the hours' breaches and then the quarters', each in order of time. A window that began
+// before midnight or ran past it would hold only part of what the day's first or last one does, so
+// those aren't needed.
+pub fn find(day: Day, limits: Limits) -> List<Breach> {
+  claim every window: Window {
+    every measure: Measure {
+      is_reported(result, window, measure) == is_over(day.movements, limits, window, measure)
+    }
+  }
+
+  claim every breach in result { is_exact(breach, day.movements, limits) }
+
+  find_in_span(day, limits, :hour) + find_in_span(day, limits, :quarter)
+}
+
+fn find_in_span(day: Day, limits: Limits, span: Span) -> List<Breach> {
+  claim every breach in result { is_exact(breach, day.movements, limits) }
+  claim every window: Window {
+    every measure: Measure {
+      if window.span == span and is_over(day.movements, limits, window, measure) {
+        is_reported(result, window, measure)
+      }
+    }
+  }
+
+  var found = List<Breach>()
+  for start in 0..minutes_per_day - span.minutes + 1 {
+    invariant every breach in found { is_exact(breach, day.movements, limits) }
+    invariant every window: Window {
+      every measure: Measure {
+        if window.span == span
+            and window.start < start
+            and is_over(day.movements, limits, window, measure) {
+          is_reported(found, window, measure)
+        }
+      }
+    }
+
+    found.append(find_in_window(day, limits, Window { span, start }))
+  }
+
+  found
+}
+
+fn find_in_window(day: Day, limits: Limits, window: Window) -> List<Breach> {
+  claim every breach in result { is_exact(breach, day.movements, limits) }
+  claim every measure: Measure {
+    if is_over(day.movements, limits, window, measure) { is_reported(result, window, measure) }
+  }
+
+  counts = day.counts_in(window)
+  var found = List<Breach>()
+  for measure in Measure.all {
+    limit = limits.get(window.span, measure)
+    if counts.get(measure) > F64(limit) {
+      beyond = day.movements_in(window, measure)[limit..]
+      found.push(Breach { window, measure, limit, beyond })
+    }
+  }
+
+  found
+}
+
+spec fn is_over(movements: [Movement], limits: Limits, window: Window, measure: Measure) -> Bool {
+  held_by(movements, window, measure).size > limits.get(window.span, measure)
+}
+
+spec fn is_reported(breaches: [Breach], window: Window, measure: Measure) -> Bool {
+  any breach in breaches { breach.window == window and breach.measure == measure }
+}
+
+spec fn is_exact(breach: Breach, movements: [Movement], limits: Limits) -> Bool {
+  held = held_by(movements, breach.window, breach.measure)
+  breach.limit == limits.get(breach.window.span, breach.measure)
+    and held.size > breach.limit
+    and breach.beyond == held[breach.limit..]
+}
+
+// The harm that must never happen: a clean report for a day that's too busy somewhere. This is
+// about any run of minutes, wherever it starts, and not only the windows that `find` looks at.
+pub proof fn a_clean_day_is_within_limits(
+  day: Day,
+  limits: Limits,
+  span: Span,
+  measure: Measure,
+  from: Int,
+) {
+  claim if find(day, limits) returns found {
+    if found.is_empty() {
+      count_from(day.movements, from, span, measure) <= limits.get(span, measure)
+    }
+  }
+
+  // The nearest window that lies within the day holds all that this run of minutes does.
+  nearest = Window { span, start: from.clamp(0, minutes_per_day - span.minutes) }
+  prove count_from(day.movements, from, span, measure)
+    <= held_by(day.movements, nearest, measure).size
+  prove if find(day, limits) returns found {
+    is_reported(found, nearest, measure) == is_over(day.movements, limits, nearest, measure)
+  }
+}
+
+spec fn count_from(movements: [Movement], from: Int, span: Span, measure: Measure) -> Int {
+  movements.count(each => from <= each.minute < from + span.minutes and is_measured(each, measure))
+}
+
+pub proof fn flights_are_in_time_order(day: Day, limits: Limits) {
+  claim every breach in find(day, limits) { is_in_time_order(breach.beyond) }
+}
