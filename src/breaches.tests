@@ -1,14 +1,17 @@
+import ./flight { Flight }
 import ./limits { Capacity }
 import ./movement { Direction, Minute }
 
 const roomy = Capacity { arrivals: 99, departures: 99, total: 99 }
 
+fn ba(number: Size) -> Flight { Flight { airline: "BA", number } }
+
 fn arrivals_at(minutes: [Minute]) -> Day {
-  Day.new(minutes.map(minute => Movement { minute, flight: "BA{minute}", direction: :arrival }))
+  Day.new(minutes.map(minute => Movement { minute, flight: ba(minute), direction: :arrival }))
 }
 
 fn describe(breach: Breach) -> Text {
-  flights = breach.beyond.map(each => each.flight).join(" ")
+  flights = breach.beyond.map(each => "{each.flight}").join(" ")
   "{breach.window} {breach.measure.name} {breach.count()}>{breach.limit} {flights}"
 }
 
@@ -71,7 +74,7 @@ fn slow_answer(movements: [Movement], limits: [SmallLimit; 6]) -> List<Text> {
 test "matches a slow model" (samples: List<Sample>, limits: [SmallLimit; 6], part_of_day: u8) {
   base = [0, 400, 1360][Int(part_of_day) % 3]
   movements = samples.map(each => {
-    Movement { minute: base + each.offset, flight: "BA{each.number}", direction: each.direction }
+    Movement { minute: base + each.offset, flight: ba(each.number), direction: each.direction }
   })
 
   hour = Capacity { arrivals: limits[0], departures: limits[1], total: limits[2] }

@@ -60,7 +60,7 @@ pub fn Day.new(unsorted: [Movement]) -> Day {
   claim is_permutation(result.movements, unsorted)
 
   // The flight settles a tie, so that the order doesn't depend on which file landed first.
-  movements = unsorted.sorted_by(each => (each.minute, each.flight[..], Int(each.direction)))
+  movements = unsorted.sorted_by(each => (each.minute, each.flight, Int(each.direction)))
   var running: List<Counts> = [Counts {}]
   for at, each in movements {
     invariant running.size == at + 1

@@ -1,10 +1,12 @@
+import ./flight { Flight }
+
 fn busy_morning() -> Day {
   Day.new([
-    Movement { minute: 480, flight: "BA4", direction: :arrival },
-    Movement { minute: 479, flight: "LH3", direction: :departure },
-    Movement { minute: 420, flight: "LH2", direction: :arrival },
-    Movement { minute: 420, flight: "BA2", direction: :arrival },
-    Movement { minute: 419, flight: "BA1", direction: :departure },
+    Movement { minute: 480, flight: Flight { airline: "BA", number: 4 }, direction: :arrival },
+    Movement { minute: 479, flight: Flight { airline: "LH", number: 3 }, direction: :departure },
+    Movement { minute: 420, flight: Flight { airline: "LH", number: 2 }, direction: :arrival },
+    Movement { minute: 420, flight: Flight { airline: "BA", number: 2 }, direction: :arrival },
+    Movement { minute: 419, flight: Flight { airline: "BA", number: 1 }, direction: :departure },
   ])
 }
 
@@ -20,7 +22,7 @@ test "a window holds its first and last minutes, and no others" {
 
 test "a window's movements are in order of time, and then of flight" {
   hour = Window { span: :hour, start: 420 }
-  flights = busy_morning().movements_in(hour, :total).map(each => each.flight)
+  flights = busy_morning().movements_in(hour, :total).map(each => "{each.flight}")
   expect flights == ["BA2", "LH2", "LH3"]
 }
 

@@ -1,4 +1,5 @@
 // One flight's arrival or departure, and the minutes of the day.
+import ./flight { Flight }
 
 pub const minutes_per_day = 24 * 60
 
@@ -10,7 +11,7 @@ pub table Direction | code: Str {
   departure         | "DEP"
 }
 
-pub data Movement { minute: Minute, flight: Text, direction: Direction }
+pub data Movement { minute: Minute, flight: Flight, direction: Direction }
 
 // Shows a movement as a schedule file has it, such as 07:05 ARR BA123.
 pub Movement is Shown {

@@ -1,0 +1,34 @@
+// Airline codes and flight numbers.
+
+// An IATA code such as BA or U2, or an ICAO code such as BAW.
+pub type Airline = Text where is_airline_code(it)
+
+fn is_airline_code(text: Str) -> Bool {
+  capitals = text.bytes.count(is_capital)
+  digits = text.bytes.count(byte => byte.is_digit())
+  (text.size == 2 and capitals >= 1 and capitals + digits == 2)
+    or (text.size == 3 and capitals == 3)
+}
+
+fn is_capital(byte: u8) -> Bool { byte is 'A'..='Z' }
+
+// The number is kept as a number, so that BA012 and BA12 are one flight. The suffix is a letter or
+// is empty.
+pub data Flight { airline: Airline, number: Size, suffix: Text = "" }
+pub Flight is Ordered
+
+pub Flight is Shown {
+  fn text(self) -> Text { "{@airline}{@number}{@suffix}" }
+}
+
+// Reads a flight such as BA123, U21234 or BAW12A.
+pub fn Flight.parse(text: Str) -> Flight? {
+  code_size = if is_capital(try text.get(2)) { 3 } else { 2 }
+  suffix_start = if is_capital(text[text.size - 1]) { text.size - 1 } else { text.size }
+  digits = try text.slice(code_size, suffix_start)
+  Flight {
+    airline: try Airline.of(try text.slice(0, code_size)),
+    number: try Size.of(try digits.parse_digits(10)),
+    suffix: try text.slice(suffix_start, text.size),
+  }
+}
