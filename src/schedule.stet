@@ -1,0 +1,123 @@
+// Reads one airline's schedule file.
+import time
+import ./flight { Airline, Flight }
+import ./movement { Direction, Minute, Movement }
+
+pub table Problem | message: LogLine {
+  not_utf8        | "the line isn't UTF-8"
+  wrong_shape     | "expected a time, ARR or DEP, and a flight"
+  bad_time        | "the time has to be from 00:00 to 23:59"
+  bad_direction   | "expected ARR or DEP after the time"
+  bad_flight      | "the flight has to be like BA123"
+  other_airline   | "the flight is another airline's"
+  repeated        | "an earlier line has the same flight and direction"
+  early_end       | "END has to be the last line"
+}
+
+pub data BadLine { number: Int, problem: Problem }
+
+pub type Schedule {
+  pub readonly airline: Airline,
+  pub readonly movements: List<Movement>,
+  pub readonly bad_lines: List<BadLine>,
+}
+  claim every each in @movements { each.flight.airline == @airline }
+  claim has_no_repeats(@movements)
+
+// A flight may arrive and then depart under one number, but can't do either twice.
+pub spec fn is_repeat(a: Movement, b: Movement) -> Bool {
+  a.flight == b.flight and a.direction == b.direction
+}
+
+pub spec fn has_no_repeats(movements: [Movement]) -> Bool {
+  every later in 0..movements.size {
+    every earlier in 0..later { not is_repeat(movements[earlier], movements[later]) }
+  }
+}
+
+// A comment is a blank line too.
+type Line = blank | end | movement(Movement) | bad(Problem)
+
+// Returns none unless the file ends with END. A writer that dies closes its file just as one that
+// finishes does, so only the contents can show that it's whole.
+pub fn parse(airline: Airline, contents: [u8]) -> Schedule? {
+  claim if result is some(parsed) { parsed.airline == airline }
+
+  unmarked = contents.strip_prefix("\u{feff}") else contents
+  lines = unmarked.split('\n').map(parse_line)
+  last = try lines.find_last_where(line => line is not :blank)
+  if lines[last] is not :end { return none }
+  collect(airline, lines[..last])
+}
+
+fn collect(airline: Airline, lines: [Line]) -> Schedule {
+  claim result.airline == airline
+
+  // Each line that isn't blank is counted, or else is reported under its own number.
+  claim every at, line in lines {
+    is_accounted_for(line, at + 1, result.movements, result.bad_lines)
+  }
+
+  claim result.movements.size + result.bad_lines.size == lines.count(line => line is not :blank)
+
+  var movements = List<Movement>(), bad_lines = List<BadLine>(), seen = Set<(Flight, Direction)>()
+  for at, line in lines {
+    invariant every each in movements {
+      each.flight.airline == airline and seen.has((each.flight, each.direction))
+    }
+
+    invariant has_no_repeats(movements)
+    invariant every done in 0..at {
+      is_accounted_for(lines[done], done + 1, movements, bad_lines)
+    }
+
+    invariant movements.size + bad_lines.size == lines[..at].count(each => each is not :blank)
+
+    problem: Problem = match line {
+      :blank => continue
+      :end => :early_end
+      :bad(found) => found
+      :movement(each) if each.flight.airline != airline => :other_airline
+      :movement(each) if seen.has((each.flight, each.direction)) => :repeated
+      :movement(each) => {
+        seen.add((each.flight, each.direction))
+        movements.push(each)
+        continue
+      }
+    }
+
+    bad_lines.push(BadLine { number: at + 1, problem })
+  }
+
+  Schedule { airline, movements, bad_lines }
+}
+
+spec fn is_accounted_for(
+  line: Line,
+  number: Int,
+  counted: [Movement],
+  reported: [BadLine],
+) -> Bool {
+  line is :blank
+    or (line is :movement(each) and counted.has(each))
+    or any bad in reported { bad.number == number }
+}
+
+fn parse_line(bytes: [u8]) -> Line {
+  trimmed = bytes.trim()
+  if trimmed.is_empty() or trimmed.starts_with("#") { return :blank }
+  if trimmed == "END" { return :end }
+
+  text = trimmed.utf8() else return :bad(:not_utf8)
+  [clock, code, designator] = text.words().list() else return :bad(:wrong_shape)
+  minute = parse_time(clock) else return :bad(:bad_time)
+  direction = Direction.all.first_where(each => each.code == code) else return :bad(:bad_direction)
+  flight = Flight.parse(designator) else return :bad(:bad_flight)
+  :movement(Movement { minute, flight, direction })
+}
+
+fn parse_time(text: Str) -> Minute? {
+  if text.size != "HH:MM".size { return none }
+  parsed = try time.TimeOfDay.parse(text)
+  parsed.hour * 60 + parsed.minute
+}

@@ -1,0 +1,60 @@
+fn parsed(contents: [u8]) -> Schedule { parse("BA", contents) else panic("the file is complete") }
+
+fn shown(schedule: Schedule) -> List<Text> { schedule.movements.map(each => "{each}") }
+
+test "a file's movements are read, whatever its spacing and line ends" {
+  schedule = parsed(
+    "\u{feff}# Monday\r\n00:00 ARR BA1\r\n\r\n  23:59\tDEP   BA1 \r\nEND\r\n\r\n# Sent by Ann"
+  )
+  expect shown(schedule) == ["00:00 ARR BA1", "23:59 DEP BA1"] and schedule.bad_lines.is_empty()
+}
+
+test "a file with only END has no movements" { expect parsed("END").movements.is_empty() }
+
+table Mistake | line: Str           | problem: Problem {
+  short       | "07:05 ARR"         | :wrong_shape
+  long        | "07:05 ARR BA2 LHR" | :wrong_shape
+  commas      | "07:05,ARR,BA2"     | :wrong_shape
+  midnight    | "24:00 ARR BA2"     | :bad_time
+  minute_60   | "07:60 ARR BA2"     | :bad_time
+  one_digit   | "7:05 ARR BA2"      | :bad_time
+  seconds     | "07:05:00 ARR BA2"  | :bad_time
+  direction   | "07:05 IN BA2"      | :bad_direction
+  no_number   | "07:05 ARR BA"      | :bad_flight
+  lufthansa   | "07:05 ARR LH2"     | :other_airline
+  icao        | "07:05 ARR BAW2"    | :other_airline
+  again       | "06:00 ARR BA1"     | :repeated
+  retimed     | "09:00 ARR BA001"   | :repeated
+  end         | "END"               | :early_end
+}
+
+test "a bad line is reported by its number, and the others still count" {
+  mistake = each(Mistake.all)
+  schedule = parsed("# Monday\n06:00 ARR BA1\n\n{mistake.line}\n08:00 DEP BA3\nEND\n")
+  expect schedule.bad_lines == [BadLine { number: 4, problem: mistake.problem }]
+  expect shown(schedule) == ["06:00 ARR BA1", "08:00 DEP BA3"]
+}
+
+test "bytes that aren't UTF-8 spoil only their own line" {
+  schedule = parsed(concat(["06:00 ARR BA", [0xff], "\n# caf", [0xe9], "\n08:00 DEP BA3\nEND"]))
+  expect schedule.bad_lines == [BadLine { number: 1, problem: :not_utf8 }]
+  expect shown(schedule) == ["08:00 DEP BA3"]
+}
+
+const whole_file = "# THE END\n06:00 ARR BA1\n07:00 DEP BA22\nEND"
+
+test "a file that's cut short anywhere is refused" {
+  expect parse("BA", whole_file.bytes[..each(0..whole_file.size)]) is none
+}
+
+test "a file that goes on after END is refused" {
+  expect parse("BA", "{whole_file}\n08:00 DEP BA3\n") is none
+}
+
+test "damage to a file never loses a line silently" (position: u8, byte: u8) {
+  var body = copy "06:00 ARR BA1\n07:00 DEP BA22\n23:59 ARR BA3A".bytes
+  body[Int(position) % body.size] = byte
+  schedule = parsed(concat([body, "\nEND"]))
+  meant = body.split('\n').filter(line => line.trim().first() is some(first) and first != '#')
+  expect schedule.movements.size + schedule.bad_lines.size == meant.size
+}
