@@ -1,0 +1,51 @@
+// Finds airlines' files in the folder, and reads only those that are complete.
+import io
+import system
+import ./flight { Airline }
+import ./schedule { Schedule }
+
+const extension = ".txt"
+
+pub fn file_name(airline: Airline) -> Text { "{airline}{extension}" }
+
+// An airline's file has just one name, so a copy or a temporary file never counts as well.
+pub fn airline_of(name: Str) -> Airline? { Airline.of(try name.strip_suffix(extension)) }
+
+pub type Finding = complete(Schedule) | missing | held_up(Holdup)
+
+// Why a file that's there can't be used.
+pub type Holdup = being_written | no_end | unreadable(system.FsError)
+
+// Linux won't say whether another user's file is open for writing. `seems_open` is what to assume
+// then.
+pub fn look(folder: io.Folder, airline: Airline, seems_open: Bool) -> Finding {
+  claim if result is :complete(found) { found.airline == airline }
+
+  contents = read_at_rest(folder, file_name(airline), seems_open) catch e {
+    return match e.reason {
+      :missing => :missing
+      :changed => :held_up(:being_written)
+      else => :held_up(:unreadable(e.reason))
+    }
+  }
+
+  :complete(schedule.parse(airline, contents) else return :held_up(:no_end))
+}
+
+// Fails with :changed if a writer has the file open, or touches it during the read.
+fn read_at_rest(folder: io.Folder, name: Str, seems_open: Bool) -> List<u8> {
+  claim before io.Folder.read(_, wanted, _) { last has_writer(name: wanted) returned false }
+
+  before = folder.stat(name) else fail folder.error(name, :missing)
+  if has_writer(folder, name, seems_open) { fail folder.error(name, :changed) }
+  contents = folder.read(name)
+  if has_writer(folder, name, seems_open) or folder.stat(name) != before {
+    fail folder.error(name, :changed)
+  }
+
+  contents
+}
+
+fn has_writer(folder: io.Folder, name: Str, seems_open: Bool) -> Bool {
+  folder.is_open_for_writing(name) else seems_open
+}

@@ -1,0 +1,53 @@
+import file_details
+import system { FakeDisk }
+
+fn disk_with_schedule() -> FakeDisk {
+  var disk = FakeDisk.new()
+  disk.files["drop/BA.txt"] = copy "07:00 ARR BA1\nEND\n".bytes
+  disk
+}
+
+with Fs, Disk, FileInfo, FileControl = disk_with_schedule()
+
+fn look_at(airline: Airline, seems_open: Bool = false) -> Finding {
+  look(io.Folder.open_to_read("drop"), airline, seems_open)
+}
+
+test "only an airline's code and .txt name a schedule" {
+  expect airline_of("BA.txt") == "BA" and airline_of("BAW.txt") == "BAW"
+  name = each("ba.txt", "BA (1).txt", "BA.txt.part", ".BA.txt", "BA.txt~", "old/BA.txt", "01.txt")
+  expect airline_of(name) is none
+}
+
+test "a complete file is read, and a missing one is missing" {
+  expect look_at("BA") is :complete(found) and found.movements.size == 1
+  expect look_at("LH") is :missing
+}
+
+test "a file that's open for writing isn't read, even if it ends with END" {
+  writer = io.open_to_write("drop/BA.txt")
+  expect look_at("BA") is :held_up(:being_written)
+  writer.close()
+  expect look_at("BA", seems_open: true) is :complete(_)
+}
+
+test "a file whose writer died isn't used" {
+  Fs.files["drop/BA.txt"] = copy "07:00 ARR BA1\n".bytes
+  expect look_at("BA") is :held_up(:no_end)
+}
+
+test "a link, a folder or a forbidden file is unreadable, and not missing" {
+  file_details.make_symlink("BA.txt", "drop/LH.txt")
+  io.make_folders("drop/AF.txt")
+  file_details.chmod("drop/BA.txt", 0)
+  expect look_at("LH") is :held_up(:unreadable(:link))
+  expect look_at("AF") is :held_up(:unreadable(:is_folder))
+  expect look_at("BA") is :held_up(:unreadable(:denied))
+}
+
+test "if the system can't say whether a file is open, the caller's guess decides" {
+  file_details.chown("drop/BA.txt", 1001, none)
+  Fs.user = 1000
+  expect look_at("BA", seems_open: true) is :held_up(:being_written)
+  expect look_at("BA", seems_open: false) is :complete(_)
+}
