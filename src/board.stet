@@ -1,10 +1,14 @@
-// The schedule that counts now for each airline.
+// The schedule that counts now for each airline, and the files that can't be used yet.
 import ./day { Day }
+import ./drop_folder { Finding, Holdup }
 import ./flight { Airline }
 import ./movement { Movement }
 import ./schedule { Schedule, has_no_repeats, is_repeat }
 
-pub type Board { pub readonly schedules: Map<Airline, Schedule> = Map() }
+pub type Board {
+  pub readonly schedules: Map<Airline, Schedule> = Map(),
+  pub readonly holdups: Map<Airline, Holdup> = Map(),
+}
   claim every airline, each in @schedules { each.airline == airline }
 
 pub fn Board.new() -> Board { Board {} }
@@ -14,26 +18,37 @@ pub spec fn Board.has(self, movement: Movement) -> Bool {
   @schedules.get(movement.flight.airline) is some(own) and own.movements.has(movement)
 }
 
-pub fn Board.replace(edit self, take newer: Schedule) {
+// Takes in what a look at an airline's file found. Returns whether there's anything new to report,
+// which there always is for a complete file.
+pub fn Board.update(edit self, airline: Airline, finding: Finding) -> Bool {
+  require if finding is :complete(newer) { newer.airline == airline }
   claim every each: Movement {
-    @has(each)
-      == if each.flight.airline == (old newer).airline {
-        (old newer).movements.has(each)
-      } else {
-        (old self).has(each)
-      }
+    @has(each) == match finding {
+      :complete(newer) if each.flight.airline == airline => newer.movements.has(each)
+      :missing if each.flight.airline == airline => false
+      else => (old self).has(each)
+    }
   }
 
-  airline = newer.airline
-  @schedules[airline] = newer
-}
+  claim result or (@schedules == old @schedules and @holdups == old @holdups)
 
-pub fn Board.withdraw(edit self, airline: Airline) {
-  claim every each: Movement {
-    @has(each) == (each.flight.airline != airline and (old self).has(each))
+  match finding {
+    :complete(newer) => {
+      @holdups.swap_remove(airline)
+      @schedules[airline] = newer
+      true
+    }
+    :missing => {
+      was_held_up = @holdups.swap_remove(airline) is not none
+      was_counted = @schedules.swap_remove(airline) is not none
+      was_held_up or was_counted
+    }
+    :held_up(reason) => {
+      if @holdups.get(airline) == reason { return false }
+      @holdups[airline] = reason
+      true
+    }
   }
-
-  @schedules.swap_remove(airline)
 }
 
 // The day is built afresh each time, so nothing of a replaced schedule can linger in its counts.
