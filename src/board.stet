@@ -51,6 +51,11 @@ pub fn Board.update(edit self, airline: Airline, finding: Finding) -> Bool {
   }
 }
 
+// Whether any file or line has been left out.
+pub fn Board.has_problems(self) -> Bool {
+  not @holdups.is_empty() or @schedules.any((_, own) => not own.bad_lines.is_empty())
+}
+
 // The day is built afresh each time, so nothing of a replaced schedule can linger in its counts.
 pub fn Board.day(self) -> Day {
   claim every each: Movement { result.movements.has(each) == @has(each) }
