@@ -3,11 +3,12 @@ import io
 import ./limits { Capacity, Limits }
 import ./watcher
 
-// Reports every sixty or fifteen minutes in which the schedules in FOLDER are over a limit.
+// Watches the schedules in FOLDER, and reports every sixty or fifteen minutes that's over a limit.
 data Options {
   folder: cli.File,
   hour: Capacity,     // the most arrivals, departures and movements in any sixty minutes
   quarter: Capacity,  // the most in any fifteen minutes
+  once: Bool,         // check the folder once and exit, with 1 if anything is wrong
 } where is_no_looser(quarter, hour), "a --quarter limit can't be above its --hour limit"
 
 Options is cli.Cli {
@@ -22,12 +23,17 @@ fn is_no_looser(quarter: Capacity, hour: Capacity) -> Bool {
     and quarter.total <= hour.total
 }
 
-fn main() -> u8 {
-  options = cli.read<Options>("capacity-watcher") catch e { return cli.report(e) }
+fn run(options: Options) -> u8 {
   limits = Limits { hour: options.hour, quarter: options.quarter }
-  is_clear = watcher.check_once(options.folder.path(), limits) catch e {
-    return io.report(2, "capacity-watcher: {e}")
+  if options.once {
+    return if watcher.check_once(options.folder.path(), limits) { 0 } else { 1 }
   }
 
-  if is_clear { 0 } else { 1 }
+  watcher.watch(options.folder.path(), limits)
+  0
+}
+
+fn main() -> u8 {
+  options = cli.read<Options>("capacity-watcher") catch e { return cli.report(e) }
+  run(options) catch e { io.report(2, "capacity-watcher: {e}") }
 }

@@ -1,5 +1,10 @@
 // These tests run the real main on a simulated machine.
-import server/scenarios { run_command }
+import file_details
+import io
+import sim
+import server/scenarios {
+  HostProcess, main_host, remove_file, run_command, start_command, wait, write_file,
+}
 
 const arguments = "drop --hour 1/1/2 --quarter 1/1/2"
 
@@ -7,15 +12,16 @@ fn with_files(files: [(Str, [u8])], scene: fn()) {
   scenarios.run(main, autostart: false, files: files, scene)
 }
 
-// Returns the latest report, without its time.
-fn last_report(stdout: Str) -> Text {
-  latest = stdout.split_text("Recheck at ").list().last() else panic("a split has a part")
-  latest.trim().lines()[1..].join("\n")
+// Returns the reports, without their times.
+fn all_reports(stdout: Str) -> List<Text> {
+  stdout.split_text("Recheck at ").list()[1..].map(report => report.trim().lines()[1..].join("\n"))
 }
+
+fn last_report(stdout: Str) -> Text { all_reports(stdout).last() else "no report" }
 
 test "a day that's within its limits exits with 0" with scenarios {
   with_files([("drop/BA.txt", "07:00 ARR BA1\n07:00 DEP BA2\nEND\n")], () => {
-    outcome = run_command(arguments)
+    outcome = run_command("{arguments} --once")
     expect outcome.exit_code == 0
     expect last_report(outcome.stdout) == "Movements counted: BA 2\nWindows over a limit: 0"
   })
@@ -25,7 +31,7 @@ test "two airlines that each fit are over a limit together" with scenarios {
   with_files(
     [("drop/BA.txt", "07:59 ARR BA1\nEND\n"), ("drop/LH.txt", "07:00 ARR LH1\nEND\n")],
     () => {
-      outcome = run_command(arguments)
+      outcome = run_command("{arguments} --once")
       expect outcome.exit_code == 1
       expect last_report(outcome.stdout) == """
         Movements counted: BA 1, LH 1
@@ -38,7 +44,7 @@ test "two airlines that each fit are over a limit together" with scenarios {
 
 test "a bad line or an incomplete file exits with 1" with scenarios {
   with_files([("drop/BA.txt", each("07:00 ARR\nEND\n", "07:00 ARR BA1\n"))], () => {
-    expect run_command(arguments).exit_code == 1
+    expect run_command("{arguments} --once").exit_code == 1
   })
 }
 
@@ -55,5 +61,143 @@ test "a wrong command line exits with 2, and reports on no windows" with scenari
     outcome = run_command(misuse.arguments)
     expect outcome.exit_code == 2 and outcome.stdout == ""
     expect outcome.stderr.contains(misuse.message)
+  })
+}
+
+// Starts the watcher on a folder where BA has one flight, and waits for its first report.
+fn with_watcher(scene: fn(HostProcess)) {
+  with_files([("drop/BA.txt", "07:00 ARR BA1\nEND\n")], () => {
+    process = start_command(arguments)
+    expect settled_report(process) == clear("BA 1")
+    scene(process)
+    process.signal(:term)
+  })
+}
+
+fn settled_report(process: HostProcess) -> Text {
+  wait(1s)
+  last_report(process.stdout())
+}
+
+// Acts as another program on the watcher's machine.
+fn on_host(steps: fn() fails io.Error) {
+  main_host().run_function(() => steps() catch e { panic("a file call failed: {e}") })
+}
+
+fn clear(counted: Str) -> Text { "Movements counted: {counted}\nWindows over a limit: 0" }
+
+test "a file is picked up as it lands, replaced, and withdrawn when it's removed" with scenarios {
+  with_watcher(process => {
+    write_file("drop/LH.txt", "07:59 ARR LH1\nEND\n")
+    wait(20ms)
+    expect last_report(process.stdout()).contains("beyond it: 07:59 ARR LH1")
+
+    on_host(() => io.save("drop/LH.txt", "08:00 ARR LH1\nEND\n"))
+    expect settled_report(process) == clear("BA 1, LH 1")
+
+    remove_file("drop/BA.txt")
+    expect settled_report(process) == clear("LH 1")
+    expect process.stdout().count("Recheck at") == 4
+  })
+}
+
+test "a copy, a temporary file or a file in a subfolder changes nothing" with scenarios {
+  with_watcher(process => {
+    for name in ["BA (1).txt", "BA.txt.part", "old/BA.txt"] {
+      write_file("drop/{name}", "07:00 ARR BA1\nEND\n")
+    }
+
+    wait(1m)
+    expect process.stdout().count("Recheck at") == 1
+  })
+}
+
+test "an upload that dies leaves the last version in force until a whole one lands" with scenarios {
+  with_watcher(process => {
+    write_file("drop/BA.txt", "09:00 ARR BA1\n11:00 ARR BA2\n13:00 ARR B")
+    expect settled_report(process)
+      == clear("BA 1\nBA.txt doesn't end with END, so its last complete version counts")
+    write_file("drop/BA.txt", "09:00 ARR BA1\n11:00 ARR BA2\n13:00 ARR BA3\nEND\n")
+    expect settled_report(process) == clear("BA 3")
+  })
+}
+
+test "a file that's overwritten in place isn't read until it's closed" with scenarios {
+  is_another_users = each(false, true)
+  with_watcher(process => {
+    // Linux won't say whether another user's file is open.
+    if is_another_users {
+      main_host().edit_disk(disk => { disk.user = 1000 })
+    }
+
+    on_host(() => {
+      writer = io.open_to_write("drop/BA.txt")
+      writer.write_at(0, "#")  // It still ends with END.
+      if is_another_users { expect io.is_open_for_writing("drop/BA.txt") is none }
+      wait(6s)
+      writer.write_at(0, "09:00 ARR BA1\n11:00 ARR BA2\nEND\n")
+      writer.close()
+    })
+
+    // A retry may read the file just before its close is reported, which repeats a report.
+    wait(1s)
+    var reports = all_reports(process.stdout())
+    reports.dedup()
+    expect reports == [
+      clear("BA 1"),
+      clear("BA 1\nBA.txt is still being written, so its last complete version counts"),
+      clear("BA 2"),
+    ]
+  })
+}
+
+test "a file that's removed and put back at once is never reported as gone" with scenarios {
+  with_watcher(process => {
+    remove_file("drop/BA.txt")
+    wait(100ms)
+    write_file("drop/BA.txt", "09:00 ARR BA1\n11:00 ARR BA2\nEND\n")
+    expect settled_report(process) == clear("BA 2") and not process.stdout().contains("none")
+  })
+}
+
+test "a file that can't be read is tried again until it can" with scenarios {
+  with_watcher(process => {
+    write_file("drop/LH.part", "09:00 ARR LH1\nEND\n")
+    on_host(() => {
+      file_details.chmod("drop/LH.part", 0)
+      io.rename("drop/LH.part", "drop/LH.txt")
+    })
+
+    expect settled_report(process)
+      == clear("BA 1\nLH.txt can't be read (access is denied), so it isn't counted")
+    on_host(() => file_details.chmod("drop/LH.txt", 0o644))
+    expect settled_report(process) == clear("BA 1, LH 1")
+  })
+}
+
+test "a file that's rewritten at any point of the first check ends up counted" with scenarios {
+  with_files([("drop/BA.txt", "07:00 ARR BA1\nEND\n")], () => {
+    operation = each(1..=40)
+    (process, rewrite) = sim.pause_at_file_operation(
+      operation,
+      1m,
+      () => {
+        started = start_command(arguments)
+        wait(1s)
+        started
+      },
+      _ => write_file("drop/BA.txt", "09:00 ARR BA1\n11:00 ARR BA2\nEND\n"),
+    )
+
+    if operation == 40 { expect rewrite is none }  // So no operation was left out.
+    expect settled_report(process) == clear(if rewrite is none { "BA 1" } else { "BA 2" })
+    process.signal(:term)
+  })
+}
+
+test "the watcher exits with 2 if its folder is removed" with scenarios {
+  with_watcher(process => {
+    on_host(() => io.remove_tree("drop"))
+    expect process.wait_for_exit(1m) == 2
   })
 }

@@ -1,34 +1,92 @@
 // Looks at the folder's files, and rechecks the day when they've changed.
+import file_watch
 import io
+import system
+import tasks
+import unix
+import ./agenda { Agenda }
 import ./board { Board }
 import ./breaches
 import ./drop_folder
-import ./flight { Airline }
 import ./limits { Limits }
 import ./report
 
-type Watcher { folder: Path, limits: Limits, board: Board = Board.new() }
+type Watcher {
+  folder: Path,
+  limits: Limits,
+  board: Board = Board.new(),
+  agenda: Agenda = Agenda.new(),
+}
 
 // Checks what's in the folder now. Returns true if every file counts in full and no window is over
 // a limit.
 pub fn check_once(folder: Path, limits: Limits) -> Bool {
   var watcher = Watcher { folder, limits }
-  _ = watcher.look_at(watcher.airlines_in_folder())
-  is_within_limits = watcher.recheck()
-  is_within_limits and not watcher.board.has_problems()
+  watcher.first_check() and not watcher.board.has_problems()
 }
 
-fn Watcher.airlines_in_folder(self) -> List<Airline> {
-  io.list_names(@folder).filter_map(name => drop_folder.airline_of(name))
+// Checks what's in the folder now, and again whenever that changes.
+pub fn watch(folder: Path, limits: Limits) {
+  // The watch begins before the first listing, so that no file can land unseen between the two.
+  var changes = file_watch.watch_tree_filtered(folder, [], is_subfolder)
+  var watcher = Watcher { folder, limits }
+  _ = watcher.first_check()
+
+  while not tasks.is_canceled() {
+    batch = tasks.limit_waits(watcher.time_to_wait(), () => changes.next_skipping(is_subfolder))
+    for change in batch else [] { watcher.note(change) }
+    if watcher.look_at_due_files() { _ = watcher.recheck() }
+  }
+}
+
+fn is_subfolder(_path: [u8], is_folder: Bool) -> Bool { is_folder }
+
+// Returns true if no window is over a limit.
+fn Watcher.first_check(edit self) -> Bool {
+  @start_over()
+  _ = @look_at_due_files()
+  @recheck()
+}
+
+// Makes every file due, including those that may have gone.
+fn Watcher.start_over(edit self) {
+  present = io.list_names(@folder).filter_map(name => drop_folder.airline_of(name))
+  @agenda.start_over(present + @board.schedules.keys() + @board.holdups.keys(), Clock.monotonic())
+}
+
+// It's never zero, since a wait of no time wouldn't collect the changes that have already come.
+fn Watcher.time_to_wait(self) -> Duration {
+  due = @agenda.next_due() else return forever
+  max(due - Clock.monotonic(), 1ms)
+}
+
+fn Watcher.note(edit self, change: unix.Change) {
+  match change.kind {
+    :watch_ended => fail io.error(@folder, :missing)
+    :events_lost => @start_over()
+    else => {
+      airline = drop_folder.airline_of(system.decode_file_name(change.name)) else return
+      @agenda.note(airline, change.kind, Clock.monotonic())
+    }
+  }
 }
 
 // Returns whether there's anything new to report.
-fn Watcher.look_at(edit self, airlines: [Airline]) -> Bool {
+fn Watcher.look_at_due_files(edit self) -> Bool {
+  due = @agenda.take_due(Clock.monotonic())
+  if due.is_empty() { return false }
+
+  // The folder isn't kept open, because Linux wouldn't then report its removal.
   folder = io.Folder.open_to_read(@folder)
   var has_news = false
-  for airline in airlines {
-    finding = drop_folder.look(folder, airline, seems_open: false)
+  for airline in due {
+    finding = drop_folder.look(folder, airline, @agenda.seems_open(airline))
     if @board.update(airline, finding) { has_news = true }
+
+    // These can clear with no further change. Linux reports a close just before it takes effect.
+    if finding is :held_up(:being_written | :unreadable(_)) {
+      @agenda.look_later(airline, Clock.monotonic())
+    }
   }
 
   has_news
