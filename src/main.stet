@@ -1,5 +1,5 @@
 import cli
-import io
+import logging
 import ./limits { Capacity, Limits }
 import ./watcher
 
@@ -35,5 +35,10 @@ fn run(options: Options) -> u8 {
 
 fn main() -> u8 {
   options = cli.read<Options>("capacity-watcher") catch e { return cli.report(e) }
-  run(options) catch e { io.report(2, "capacity-watcher: {e}") }
+  with Log = logging.JsonLogger.new() {
+    run(options) catch e {
+      logging.error("can't go on", [("problem", "{e}")])
+      2
+    }
+  }
 }

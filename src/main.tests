@@ -201,3 +201,42 @@ test "the watcher exits with 2 if its folder is removed" with scenarios {
     expect process.wait_for_exit(1m) == 2
   })
 }
+
+// Returns the log's lines, from just after their times.
+fn log_entries(stderr: Str) -> List<Text> {
+  stderr.lines().map(line => line.cut(',').1 else panic("a line of the log has several fields"))
+}
+
+test "the log has each file, each bad line, each recheck and each breach" with scenarios {
+  with_watcher(process => {
+    write_file("drop/lh.txt", "END\n")
+    write_file("drop/.hidden", "END\n")
+    for contents in ["07:59 ARR LH1\n", "07:59 ARR LH1\n08:00 LH2\nEND\n"] {
+      write_file("drop/LH.txt", contents)
+      wait(1s)
+    }
+
+    remove_file("drop/LH.txt")
+    wait(1s)
+    expect log_entries(process.stderr()) == [
+      `"level":"info","msg":"schedule read","file":"BA.txt","movements":1}`,
+      `"level":"info","msg":"recheck","movements":1,"windows_over":0}`,
+      `"level":"warn","msg":"file ignored, since it isn't named like BA.txt","file":"lh.txt"}`,
+      `"level":"warn","msg":"file not used","file":"LH.txt","problem":"doesn't end with END"}`,
+      `"level":"info","msg":"recheck","movements":1,"windows_over":0}`,
+      `"level":"info","msg":"schedule read","file":"LH.txt","movements":1}`,
+      `"level":"warn","msg":"bad line","file":"LH.txt","problem":"expected a time, ARR or DEP, and a flight","line":2}`,
+      `"level":"info","msg":"recheck","movements":2,"windows_over":1}`,
+      `"level":"warn","msg":"limit breach","window":"07:00-07:59","measure":"arrivals","flights":"07:59 ARR LH1","minutes":60,"count":2,"limit":1}`,
+      `"level":"info","msg":"file removed","file":"LH.txt"}`,
+      `"level":"info","msg":"recheck","movements":1,"windows_over":0}`,
+    ]
+  })
+}
+
+test "a breach's flights are all in the log, however many there are" with scenarios {
+  lines = List.filled_by(500, index => "00:00 ARR BA{index}")
+  with_files([("drop/BA.txt", "{lines.join("\n")}\nEND\n")], () => {
+    expect run_command("{arguments} --once").stderr.contains("\"{lines[1..].join(", ")}\"")
+  })
+}

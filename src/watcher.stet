@@ -8,6 +8,7 @@ import ./agenda { Agenda }
 import ./board { Board }
 import ./breaches
 import ./drop_folder
+import ./event_log
 import ./limits { Limits }
 import ./report
 
@@ -50,8 +51,16 @@ fn Watcher.first_check(edit self) -> Bool {
 
 // Makes every file due, including those that may have gone.
 fn Watcher.start_over(edit self) {
-  present = io.list_names(@folder).filter_map(name => drop_folder.airline_of(name))
-  @agenda.start_over(present + @board.schedules.keys() + @board.holdups.keys(), Clock.monotonic())
+  var airlines = @board.schedules.keys() + @board.holdups.keys()
+  for entry in io.list(@folder) {
+    if drop_folder.airline_of(entry.name) is some(airline) {
+      airlines.push(airline)
+    } else if entry.stat.kind is not :folder {
+      event_log.log_ignored(entry.name)
+    }
+  }
+
+  @agenda.start_over(airlines, Clock.monotonic())
 }
 
 // It's never zero, since a wait of no time wouldn't collect the changes that have already come.
@@ -65,8 +74,12 @@ fn Watcher.note(edit self, change: unix.Change) {
     :watch_ended => fail io.error(@folder, :missing)
     :events_lost => @start_over()
     else => {
-      airline = drop_folder.airline_of(system.decode_file_name(change.name)) else return
-      @agenda.note(airline, change.kind, Clock.monotonic())
+      name = system.decode_file_name(change.name)
+      if drop_folder.airline_of(name) is some(airline) {
+        @agenda.note(airline, change.kind, Clock.monotonic())
+      } else if change.kind is :closed_after_write | :moved_here {
+        event_log.log_ignored(name)
+      }
     }
   }
 }
@@ -81,7 +94,10 @@ fn Watcher.look_at_due_files(edit self) -> Bool {
   var has_news = false
   for airline in due {
     finding = drop_folder.look(folder, airline, @agenda.seems_open(airline))
-    if @board.update(airline, finding) { has_news = true }
+    if @board.update(airline, finding) {
+      event_log.log_finding(airline, finding)
+      has_news = true
+    }
 
     // These can clear with no further change. Linux reports a close just before it takes effect.
     if finding is :held_up(:being_written | :unreadable(_)) {
@@ -94,7 +110,9 @@ fn Watcher.look_at_due_files(edit self) -> Bool {
 
 // Returns true if no window is over a limit.
 fn Watcher.recheck(self) -> Bool {
-  found = breaches.find(@board.day(), @limits)
+  day = @board.day()
+  found = breaches.find(day, @limits)
+  event_log.log_recheck(day.movements.size, found)
   io.write_stdout(report.render(Clock.now(), @board, found))
   found.is_empty()
 }
