@@ -1,0 +1,173 @@
+#!/usr/bin/env python3
+"""Runs the built program, $PROGRAM, on a real folder, and compares its reports with a slow model."""
+import os
+import random
+import shutil
+import signal
+import subprocess
+import threading
+import time
+
+LIMITS = {60: (44, 46, 88), 15: (14, 15, 27)}
+COMMAND = [os.environ["PROGRAM"], "drop", "--hour", "44/46/88", "--quarter", "14/15/27"]
+AIRLINES = ["AF", "BA", "KL", "LH", "U2", "RYR"]
+
+
+def clock(minute):
+    return f"{minute // 60:02}:{minute % 60:02}"
+
+
+def line(movement):
+    minute, airline, number, direction = movement
+    return f"{clock(minute)} {direction} {airline}{number}"
+
+
+def schedule(airline, size, seed):
+    rng = random.Random(f"{airline} {seed}")
+    return [(rng.randrange(1440), airline, n, rng.choice(["ARR", "DEP"])) for n in range(size)]
+
+
+def contents(movements):
+    return "".join(line(each) + "\n" for each in movements) + "END\n"
+
+
+def expected_report(schedules, problems=()):
+    movements = sorted(each for own in schedules.values() for each in own)
+    counted = ", ".join(f"{airline} {len(schedules[airline])}" for airline in sorted(schedules))
+    lines, over = [f"Movements counted: {counted or 'none'}", *problems], set()
+    measures = [("arrivals", ["ARR"]), ("departures", ["DEP"]), ("total", ["ARR", "DEP"])]
+    for length, limits in LIMITS.items():
+        for start in range(1440 - length + 1):
+            inside = [each for each in movements if start <= each[0] < start + length]
+            for (name, directions), limit in zip(measures, limits):
+                held = [each for each in inside if each[3] in directions]
+                if len(held) > limit:
+                    over.add((length, start))
+                    lines.append(
+                        f"{length} min {clock(start)}-{clock(start + length - 1)} {name} "
+                        f"{len(held)}, limit {limit}, beyond it: "
+                        + ", ".join(map(line, held[limit:]))
+                    )
+    return lines + [f"Windows over a limit: {len(over)}"]
+
+
+def reports():
+    with open("reports") as file:
+        return [report.split("\n")[1:] for report in file.read().split("\n\n")[:-1]]
+
+
+def wait_for_report(schedules, problems=()):
+    expected, deadline = expected_report(schedules, problems), time.monotonic() + 30
+    while reports()[-1:] != [expected]:
+        assert time.monotonic() < deadline, f"expected {expected[:3]}, got {reports()[-1][:3]}"
+        time.sleep(0.05)
+
+
+def write(path, text, pause=0):
+    with open(path, "w") as file:
+        for at in range(0, len(text), 1000):
+            file.write(text[at : at + 1000])
+            file.flush()
+            time.sleep(pause)
+
+
+def airlines_write_at_once(schedules):
+    """Every version has 330 movements, so any other count would be from a part or a mixture."""
+
+    def upload(airline):
+        for version in range(8):
+            schedules[airline] = schedule(airline, 330, version)
+            path = f"drop/{airline}.txt"
+            if version % 2:
+                write(path, contents(schedules[airline]), pause=0.01)
+            else:
+                write(path + ".part", contents(schedules[airline]), pause=0.01)
+                os.rename(path + ".part", path)
+
+    writers = [threading.Thread(target=upload, args=[airline]) for airline in AIRLINES]
+    for writer in writers:
+        writer.start()
+    for writer in writers:
+        writer.join()
+    wait_for_report(schedules)
+    assert len(reports()[-1]) > 100, "the day was meant to be over its limits"
+    for report in reports()[1:]:
+        shares = report[0].removeprefix("Movements counted: ").split(", ")
+        assert shares == ["none"] or all(share.endswith(" 330") for share in shares), report[0]
+
+
+def a_writer_stalls_and_dies(schedules):
+    with open("drop/BA.txt", "w") as file:
+        file.write("07:00 ARR BA1\n")
+        file.flush()
+        problem = "BA.txt is still being written, so its last complete version counts"
+        wait_for_report(schedules, [problem])
+    problem = "BA.txt doesn't end with END, so its last complete version counts"
+    wait_for_report(schedules, [problem])
+
+
+def a_file_is_linked_into_place(schedules):
+    schedules["BA"] = schedule("BA", 100, "linked")
+    write("drop/.upload", contents(schedules["BA"]))
+    os.remove("drop/BA.txt")
+    os.link("drop/.upload", "drop/BA.txt")
+    os.remove("drop/.upload")
+    wait_for_report(schedules)
+
+
+def a_pipe_is_never_opened(schedules):
+    os.mkfifo("drop/SK.txt")
+    reason = "it's a pipe, a socket or a device that can't be used here"
+    wait_for_report(schedules, [f"SK.txt can't be read ({reason}), so it isn't counted"])
+    os.remove("drop/SK.txt")
+    wait_for_report(schedules)
+
+
+def changes_are_lost(watcher, schedules):
+    """Overflows the kernel's queue of changes, so that the last ones are never reported."""
+    with open("/proc/sys/fs/inotify/max_queued_events") as file:
+        room = int(file.read())
+    watcher.send_signal(signal.SIGSTOP)
+    with open("drop/.a", "wb", 0) as first, open("drop/.b", "wb", 0) as second:
+        for _ in range(room):
+            first.write(b".")
+            second.write(b".")
+    os.remove("drop/KL.txt")
+    del schedules["KL"]
+    for airline in ["LH", "IB"]:
+        schedules[airline] = schedule(airline, 200, "unseen")
+        write(f"drop/{airline}.txt", contents(schedules[airline]))
+    watcher.send_signal(signal.SIGCONT)
+    wait_for_report(schedules)
+
+
+def a_day_far_beyond_any_airport():
+    os.mkdir("drop")
+    schedules = {airline: schedule(airline, 3000, "large") for airline in AIRLINES}
+    for airline, movements in schedules.items():
+        write(f"drop/{airline}.txt", contents(movements))
+    with open("reports", "w") as out:
+        outcome = subprocess.run(COMMAND + ["--once"], stdout=out, stderr=subprocess.DEVNULL)
+    assert outcome.returncode == 1 and reports() == [expected_report(schedules)]
+
+
+def main():
+    os.mkdir("drop")
+    with open("reports", "w") as out, open("log", "w") as log:
+        watcher = subprocess.Popen(COMMAND, stdout=out, stderr=log)
+    try:
+        schedules = {}
+        wait_for_report(schedules)
+        airlines_write_at_once(schedules)
+        a_writer_stalls_and_dies(schedules)
+        a_file_is_linked_into_place(schedules)
+        a_pipe_is_never_opened(schedules)
+        changes_are_lost(watcher, schedules)
+        shutil.rmtree("drop")
+        assert watcher.wait(30) == 2
+    finally:
+        watcher.kill()
+    a_day_far_beyond_any_airport()
+
+
+main()
