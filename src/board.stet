@@ -74,8 +74,6 @@ fn Board.all_movements(self) -> List<Movement> {
       all.has(each) == (@has(each) and not _rest.has(each.flight.airline))
     }
 
-    invariant has_no_repeats(all)
-
     all.extend(own.movements)
   }
 

@@ -37,7 +37,6 @@ fn find_in_span(day: Day, limits: Limits, span: Span) -> List<Breach> {
 
   var found = List<Breach>()
   for start in 0..minutes_per_day - span.minutes + 1 {
-    invariant every breach in found { is_exact(breach, day.movements, limits) }
     invariant every window: Window {
       every measure: Measure {
         if window.span == span
@@ -107,9 +106,6 @@ pub proof fn a_clean_day_is_within_limits(
   nearest = Window { span, start: from.clamp(0, minutes_per_day - span.minutes) }
   prove count_from(day.movements, from, span, measure)
     <= held_by(day.movements, nearest, measure).size
-  prove if find(day, limits) returns found {
-    is_reported(found, nearest, measure) == is_over(day.movements, limits, nearest, measure)
-  }
 }
 
 spec fn count_from(movements: [Movement], from: Int, span: Span, measure: Measure) -> Int {

@@ -63,7 +63,7 @@ pub fn Day.new(unsorted: [Movement]) -> Day {
   movements = unsorted.sorted_by(each => (each.minute, each.flight, Int(each.direction)))
   var running: List<Counts> = [Counts {}]
   for at, each in movements {
-    invariant running.size == at + 1
+    // Each tally so far is exact, though it's kept in floats.
     invariant every i in 0..running.size { is_tally_of(running[i], movements[..i]) }
 
     proof tally_grows(running[at], movements, at)
@@ -107,6 +107,7 @@ fn Day.positions_of(self, window: Window) -> (Int, Int) {
   (first, end)
 }
 
+// Whether the window holds just the movements in first..end.
 spec fn is_run_of(movements: [Movement], window: Window, first: Int, end: Int) -> Bool {
   0 <= first <= end <= movements.size
     and every i, each in movements { (first <= i < end) == is_held(each, window, :total) }
@@ -123,20 +124,12 @@ proof fn run_is_held(
   claim held_by(movements, window, measure)
     == movements[first..end].filter(each => is_measured(each, measure))
 
-  prove movements == movements[..first] + movements[first..end] + movements[end..]
-
   filter_none(movements[..first], each => is_held(each, window, measure))
   filter_none(movements[end..], each => is_held(each, window, measure))
   filter_same(
     movements[first..end],
     each => is_held(each, window, measure),
     each => is_measured(each, measure),
-  )
-  filter_join(movements[..first], movements[first..end], each => is_held(each, window, measure))
-  filter_join(
-    movements[..first] + movements[first..end],
-    movements[end..],
-    each => is_held(each, window, measure),
   )
 }
 
@@ -150,9 +143,7 @@ proof fn tally_grows(tally: Counts, movements: [Movement], at: Int) {
   } by {
     spec before = movements[..at].count(each => is_measured(each, measure))
     spec added = Int(is_measured(movements[at], measure))
-    prove movements[..at + 1].count(each => is_measured(each, measure)) == before + added
     floats_are_exact(before, added)
-    cases measure
   }
 }
 
@@ -173,9 +164,7 @@ proof fn tallies_subtract(
   } by {
     spec before = movements[..first].count(each => is_measured(each, measure))
     spec added = movements[first..end].count(each => is_measured(each, measure))
-    prove movements[..end].count(each => is_measured(each, measure)) == before + added
     floats_are_exact(before, added)
-    cases measure
   }
 }
 

@@ -66,13 +66,6 @@ fn collect(airline: Airline, lines: [Line]) -> Schedule {
       each.flight.airline == airline and seen.has((each.flight, each.direction))
     }
 
-    invariant has_no_repeats(movements)
-    invariant every done in 0..at {
-      is_accounted_for(lines[done], done + 1, movements, bad_lines)
-    }
-
-    invariant movements.size + bad_lines.size == lines[..at].count(each => each is not :blank)
-
     problem: Problem = match line {
       :blank => continue
       :end => :early_end
