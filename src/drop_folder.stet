@@ -34,7 +34,25 @@ pub fn look(folder: io.Folder, airline: Airline, seems_open: Bool) -> Finding {
 
 // Fails with :changed if a writer has the file open, or touches it during the read.
 fn read_at_rest(folder: io.Folder, name: Str, seems_open: Bool) -> List<u8> {
-  claim before io.Folder.read(_, wanted, _) { last has_writer(name: wanted) returned false }
+  // It returns what one read of the file gave.
+  claim io.Folder.read.calls.size <= 1
+  claim if succeeds { io.Folder.read(path: name) returned result }
+
+  // The file is examined and has no writer, both before that read and after it.
+  claim before io.Folder.read(_, wanted, _) {
+    io.Folder.stat(path: wanted) returned some(_) and last has_writer(name: wanted) returned false
+  }
+
+  claim if succeeds {
+    after io.Folder.read(_, wanted, _) returned _ {
+      io.Folder.stat(path: wanted) returned some(_) and last has_writer(name: wanted) returned false
+    }
+  }
+
+  claim before has_writer(_, _, guess) { guess == seems_open }
+
+  // It succeeds just if no call failed, and the file had no writer and didn't change.
+  claim succeeds == (was_at_rest() and not has_a_call_failed())
 
   before = folder.stat(name) else fail folder.error(name, :missing)
   if has_writer(folder, name, seems_open) { fail folder.error(name, :changed) }
@@ -46,6 +64,23 @@ fn read_at_rest(folder: io.Folder, name: Str, seems_open: Bool) -> List<u8> {
   contents
 }
 
+// Whether no check found a writer, and each found the same size, time and identity.
+spec fn was_at_rest() -> Bool {
+  not has_writer returned true and every io.Folder.stat(_, _) returned one {
+    one is not none and every io.Folder.stat(_, _) returned other { one == other }
+  }
+}
+
+spec fn has_a_call_failed() -> Bool {
+  io.Folder.stat failed _ or io.Folder.read failed _ or has_writer failed _
+}
+
 fn has_writer(folder: io.Folder, name: Str, seems_open: Bool) -> Bool {
+  claim if succeeds {
+    any io.Folder.is_open_for_writing(_, asked) returned answer {
+      asked == name and result == (answer else seems_open)
+    }
+  }
+
   folder.is_open_for_writing(name) else seems_open
 }

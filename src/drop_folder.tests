@@ -1,5 +1,6 @@
 import file_details
 import system { FakeDisk }
+import tasks
 
 fn disk_with_schedule() -> FakeDisk {
   var disk = FakeDisk.new()
@@ -50,4 +51,51 @@ test "if the system can't say whether a file is open, the caller's guess decides
   Fs.user = 1000
   expect look_at("BA", seems_open: true) is :held_up(:being_written)
   expect look_at("BA", seems_open: false) is :complete(_)
+}
+
+test "a file that's opened for writing during its read is held up, though it hasn't changed" {
+  FileInfo.has_writer_in.answer_next(:no)
+  FileInfo.has_writer_in.answer_next(:yes)
+  expect look_at("BA") is :held_up(:being_written)
+}
+
+// What another program may do to a file, and finish, between the two checks for a writer.
+type Meddling = grows | is_overwritten | is_replaced | is_removed
+
+fn meddle(meddling: Meddling) {
+  match meddling {
+    :grows => io.open_to_write("drop/BA.txt").add("07:30 DEP BA2\nEND\n")
+    :is_overwritten => io.open_to_write("drop/BA.txt").write_at(0, "09")
+    :is_replaced => io.save("drop/BA.txt", "09:00 ARR BA1\nEND\n")
+    :is_removed => io.remove("drop/BA.txt")
+  }
+}
+
+// Meddles as soon as the file's bytes have been read.
+type Meddler { meddling: Meddling }
+
+Meddler is Fs {
+  forward begin,
+    write,
+    list,
+    list_with_stat,
+    stat_path,
+    prefetch,
+    mkdir,
+    mkdir_above,
+    rename,
+    remove
+
+  fn read(self, at: system.At, max_bytes: Int) -> Fs.read {
+    contents = Fs.read(at, max_bytes)
+    _ = tasks.sleep(1s)
+    meddle(@meddling) catch e { panic("a file call failed: {e}") }
+    contents
+  }
+}
+
+test "a file that changes during its read is held up, though its writer has gone" {
+  with Fs = Meddler { meddling: each(Meddling.all) } {
+    expect look_at("BA") is :held_up(:being_written)
+  }
 }
