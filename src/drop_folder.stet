@@ -2,7 +2,7 @@
 import io
 import system
 import ./flight { Airline }
-import ./schedule { Schedule }
+import ./schedule { Schedule, ends_with_end }
 
 const extension = ".txt"
 
@@ -20,6 +20,18 @@ pub type Holdup = being_written | no_end | unreadable(system.FsError)
 // then.
 pub fn look(folder: io.Folder, airline: Airline, seems_open: Bool) -> Finding {
   claim if result is :complete(found) { found.airline == airline }
+  claim read_at_rest.calls.size == 1
+  claim before read_at_rest(_, name, guess) { name == "{airline}.txt" and guess == seems_open }
+
+  // It gives a schedule just if the file was read at rest, and ends with END.
+  claim match result {
+    :complete(_) => any read_at_rest(_, _, _) returned contents { ends_with_end(contents) }
+    :held_up(:no_end) => any read_at_rest(_, _, _) returned contents { not ends_with_end(contents) }
+    :missing => read_at_rest failed io.Error { reason: :missing, .. }
+    :held_up(:being_written) => read_at_rest failed io.Error { reason: :changed, .. }
+    :held_up(:unreadable(reason)) => reason is not :missing | :changed
+      and any read_at_rest(_, _, _) failed e { e.reason == reason }
+  }
 
   contents = read_at_rest(folder, file_name(airline), seems_open) catch e {
     return match e.reason {

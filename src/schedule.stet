@@ -41,12 +41,20 @@ type Line = blank | end | movement(Movement) | bad(Problem)
 // Returns none unless the file ends with END. A writer that dies closes its file just as one that
 // finishes does, so only the contents can show that it's whole.
 pub fn parse(airline: Airline, contents: [u8]) -> Schedule? {
+  claim (result is not none) == ends_with_end(contents)
   claim if result is some(parsed) { parsed.airline == airline }
 
   unmarked = contents.strip_prefix("\u{feff}") else contents
   lines = unmarked.split('\n').map(parse_line)
+  prove unmarked.parts('\n') == lines_of(contents)
+  prove lines.size == lines_of(contents).size
+  prove every at, line in lines_of(contents) {
+    (lines[at] is :blank) == is_blank(line) and (lines[at] is :end) == is_end(line)
+  }
+
   last = try lines.find_last_where(line => line is not :blank)
   if lines[last] is not :end { return none }
+  prove is_last_end(lines_of(contents), last)
   collect(airline, lines[..last])
 }
 
@@ -97,6 +105,9 @@ spec fn is_accounted_for(
 }
 
 fn parse_line(bytes: [u8]) -> Line {
+  claim (result is :blank) == is_blank(bytes)
+  claim (result is :end) == is_end(bytes)
+
   trimmed = bytes.trim()
   if trimmed.is_empty() or trimmed.starts_with("#") { return :blank }
   if trimmed == "END" { return :end }
@@ -113,4 +124,29 @@ fn parse_time(text: Str) -> Minute? {
   if text.size != "HH:MM".size { return none }
   parsed = try time.TimeOfDay.parse(text)
   parsed.hour * 60 + parsed.minute
+}
+
+// A file's lines. The one at index 0 is line 1.
+pub spec fn lines_of(contents: [u8]) -> List<List<u8>> {
+  if contents.starts_with([0xef, 0xbb, 0xbf]) {
+    contents[3..].parts('\n')
+  } else {
+    contents.parts('\n')
+  }
+}
+
+// The only lines that may be passed over are those with just spaces, and comments.
+spec fn is_blank(line: [u8]) -> Bool { line.trim().size == 0 or line.trim()[0] == '#' }
+
+spec fn is_end(line: [u8]) -> Bool { line.trim() == "END".bytes }
+
+spec fn is_last_end(lines: [List<u8>], at: Int) -> Bool {
+  0 <= at < lines.size
+    and is_end(lines[at])
+    and every later in at + 1..lines.size { is_blank(lines[later]) }
+}
+
+pub spec fn ends_with_end(contents: [u8]) -> Bool {
+  lines = lines_of(contents)
+  any at in 0..lines.size { is_last_end(lines, at) }
 }
