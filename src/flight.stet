@@ -23,6 +23,11 @@ pub Flight is Shown {
 
 // Reads a flight such as BA123, U21234 or BAW12A.
 pub fn Flight.parse(text: Str) -> Flight? {
+  claim if result is some(flight) { spells_flight(text, flight) }
+  claim every flight: Flight {
+    if spells_flight(text, flight) { result == flight }
+  }
+
   code_size = if is_capital(try text.get(2)) { 3 } else { 2 }
   suffix_start = if is_capital(text[text.size - 1]) { text.size - 1 } else { text.size }
   digits = try text.slice(code_size, suffix_start)
@@ -31,4 +36,15 @@ pub fn Flight.parse(text: Str) -> Flight? {
     number: try Size.of(try digits.parse_digits(10)),
     suffix: try text.slice(suffix_start, text.size),
   }
+}
+
+// Whether a word is the flight's airline, its number in digits, and then a capital or nothing.
+pub spec fn spells_flight(word: [u8], flight: Flight) -> Bool {
+  start = flight.airline.size
+  end = word.size - flight.suffix.size
+  start < end
+    and word[..start] == flight.airline.bytes
+    and word[start..end].parse_digits(10) == flight.number
+    and word[end..] == flight.suffix.bytes
+    and (flight.suffix.size == 0 or (flight.suffix.size == 1 and 'A' <= flight.suffix[0] <= 'Z'))
 }

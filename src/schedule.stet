@@ -1,6 +1,6 @@
 // Reads one airline's schedule file.
 import time
-import ./flight { Airline, Flight }
+import ./flight { Airline, Flight, spells_flight }
 import ./movement { Direction, Minute, Movement }
 
 pub table Problem | message: LogLine {
@@ -107,6 +107,10 @@ spec fn is_accounted_for(
 fn parse_line(bytes: [u8]) -> Line {
   claim (result is :blank) == is_blank(bytes)
   claim (result is :end) == is_end(bytes)
+  claim if result is :movement(each) { spells(bytes, each) }
+  claim every each: Movement {
+    if spells(bytes, each) { result == :movement(each) }
+  }
 
   trimmed = bytes.trim()
   if trimmed.is_empty() or trimmed.starts_with("#") { return :blank }
@@ -121,6 +125,11 @@ fn parse_line(bytes: [u8]) -> Line {
 }
 
 fn parse_time(text: Str) -> Minute? {
+  claim if result is some(minute) { spells_time(text, minute) }
+  claim every minute: Minute {
+    if spells_time(text, minute) { result == minute }
+  }
+
   if text.size != "HH:MM".size { return none }
   parsed = try time.TimeOfDay.parse(text)
   parsed.hour * 60 + parsed.minute
@@ -149,4 +158,24 @@ spec fn is_last_end(lines: [List<u8>], at: Int) -> Bool {
 pub spec fn ends_with_end(contents: [u8]) -> Bool {
   lines = lines_of(contents)
   any at in 0..lines.size { is_last_end(lines, at) }
+}
+
+// Whether a line is UTF-8, and has the movement's time, direction and flight, and nothing else.
+pub spec fn spells(line: [u8], movement: Movement) -> Bool {
+  words = line.trim().word_list()
+  code = if movement.direction is :arrival { "ARR" } else { "DEP" }
+  is_utf8(line.trim())
+    and words.size == 3
+    and spells_time(words[0], movement.minute)
+    and words[1] == code.bytes
+    and spells_flight(words[2], movement.flight)
+}
+
+spec fn spells_time(word: [u8], minute: Int) -> Bool {
+  word.size == 5
+    and word[0] == '0' + minute / 600
+    and word[1] == '0' + minute / 60 % 10
+    and word[2] == ':'
+    and word[3] == '0' + minute % 60 / 10
+    and word[4] == '0' + minute % 10
 }
