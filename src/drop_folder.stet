@@ -2,7 +2,7 @@
 import io
 import system
 import ./flight { Airline }
-import ./schedule { Schedule, ends_with_end }
+import ./schedule { Schedule, ends_with_end, is_read_from }
 
 const extension = ".txt"
 
@@ -25,7 +25,9 @@ pub fn look(folder: io.Folder, airline: Airline, seems_open: Bool) -> Finding {
 
   // It gives a schedule just if the file was read at rest, and ends with END.
   claim match result {
-    :complete(_) => any read_at_rest(_, _, _) returned contents { ends_with_end(contents) }
+    :complete(found) => any read_at_rest(_, _, _) returned contents {
+      ends_with_end(contents) and is_read_from(found, contents)
+    }
     :held_up(:no_end) => any read_at_rest(_, _, _) returned contents { not ends_with_end(contents) }
     :missing => read_at_rest failed io.Error { reason: :missing, .. }
     :held_up(:being_written) => read_at_rest failed io.Error { reason: :changed, .. }

@@ -1,4 +1,6 @@
 // Reads one airline's schedule file.
+part schedule_rules
+
 import time
 import ./flight { Airline, Flight, spells_flight }
 import ./movement { Direction, Minute, Movement }
@@ -23,6 +25,9 @@ pub type Schedule {
 }
   claim every each in @movements { each.flight.airline == @airline }
   claim has_no_repeats(@movements)
+  claim every later in 0..@bad_lines.size {
+    every earlier in 0..later { @bad_lines[earlier].number < @bad_lines[later].number }
+  }
 
 // A flight may arrive and then depart under one number, but can't do either twice.
 pub spec fn is_repeat(a: Movement, b: Movement) -> Bool {
@@ -42,7 +47,7 @@ type Line = blank | end | movement(Movement) | bad(Problem)
 // finishes does, so only the contents can show that it's whole.
 pub fn parse(airline: Airline, contents: [u8]) -> Schedule? {
   claim (result is not none) == ends_with_end(contents)
-  claim if result is some(parsed) { parsed.airline == airline }
+  claim if result is some(parsed) { parsed.airline == airline and is_read_from(parsed, contents) }
 
   unmarked = contents.strip_prefix("\u{feff}") else contents
   lines = unmarked.split('\n').map(parse_line)
@@ -55,23 +60,58 @@ pub fn parse(airline: Airline, contents: [u8]) -> Schedule? {
   last = try lines.find_last_where(line => line is not :blank)
   if lines[last] is not :end { return none }
   prove is_last_end(lines_of(contents), last)
+  prove every at, line in lines_of(contents) {
+    every each: Movement { (lines[at] == :movement(each)) == spells(line, each) }
+  }
+
+  proof lines_agree(lines_of(contents), lines, last, airline)
   collect(airline, lines[..last])
 }
 
 fn collect(airline: Airline, lines: [Line]) -> Schedule {
   claim result.airline == airline
 
-  // Each line that isn't blank is counted, or else is reported under its own number.
-  claim every at, line in lines {
-    is_accounted_for(line, at + 1, result.movements, result.bad_lines)
+  claim result.movements.size + result.bad_lines.size == lines.count(line => line is not :blank)
+
+  // Just the good lines are counted, and just the others that aren't blank are reported.
+  claim every each: Movement {
+    result.movements.has(each) == any at in 0..lines.size { is_counted(lines, at, airline, each) }
   }
 
-  claim result.movements.size + result.bad_lines.size == lines.count(line => line is not :blank)
+  claim every number: Int {
+    is_listed(result.bad_lines, number) == is_faulty(lines, number - 1, airline)
+  }
 
   var movements = List<Movement>(), bad_lines = List<BadLine>(), seen = Set<(Flight, Direction)>()
   for at, line in lines {
     invariant every each in movements {
       each.flight.airline == airline and seen.has((each.flight, each.direction))
+    }
+
+    invariant every flight: Flight {
+      every direction: Direction {
+        if seen.has((flight, direction)) {
+          any earlier in 0..at {
+            lines[earlier] is :movement(each)
+              and each.flight == flight
+              and each.direction == direction
+          }
+        }
+      }
+    }
+
+    invariant every earlier in 0..at {
+      if lines[earlier] is :movement(each) and each.flight.airline == airline {
+        seen.has((each.flight, each.direction))
+      }
+    }
+
+    invariant every each: Movement {
+      movements.has(each) == any earlier in 0..at { is_counted(lines, earlier, airline, each) }
+    }
+
+    invariant every number: Int {
+      is_listed(bad_lines, number) == (number <= at and is_faulty(lines, number - 1, airline))
     }
 
     problem: Problem = match line {
@@ -91,17 +131,6 @@ fn collect(airline: Airline, lines: [Line]) -> Schedule {
   }
 
   Schedule { airline, movements, bad_lines }
-}
-
-spec fn is_accounted_for(
-  line: Line,
-  number: Int,
-  counted: [Movement],
-  reported: [BadLine],
-) -> Bool {
-  line is :blank
-    or (line is :movement(each) and counted.has(each))
-    or any bad in reported { bad.number == number }
 }
 
 fn parse_line(bytes: [u8]) -> Line {
@@ -133,49 +162,4 @@ fn parse_time(text: Str) -> Minute? {
   if text.size != "HH:MM".size { return none }
   parsed = try time.TimeOfDay.parse(text)
   parsed.hour * 60 + parsed.minute
-}
-
-// A file's lines. The one at index 0 is line 1.
-pub spec fn lines_of(contents: [u8]) -> List<List<u8>> {
-  if contents.starts_with([0xef, 0xbb, 0xbf]) {
-    contents[3..].parts('\n')
-  } else {
-    contents.parts('\n')
-  }
-}
-
-// The only lines that may be passed over are those with just spaces, and comments.
-spec fn is_blank(line: [u8]) -> Bool { line.trim().size == 0 or line.trim()[0] == '#' }
-
-spec fn is_end(line: [u8]) -> Bool { line.trim() == "END".bytes }
-
-spec fn is_last_end(lines: [List<u8>], at: Int) -> Bool {
-  0 <= at < lines.size
-    and is_end(lines[at])
-    and every later in at + 1..lines.size { is_blank(lines[later]) }
-}
-
-pub spec fn ends_with_end(contents: [u8]) -> Bool {
-  lines = lines_of(contents)
-  any at in 0..lines.size { is_last_end(lines, at) }
-}
-
-// Whether a line is UTF-8, and has the movement's time, direction and flight, and nothing else.
-pub spec fn spells(line: [u8], movement: Movement) -> Bool {
-  words = line.trim().word_list()
-  code = if movement.direction is :arrival { "ARR" } else { "DEP" }
-  is_utf8(line.trim())
-    and words.size == 3
-    and spells_time(words[0], movement.minute)
-    and words[1] == code.bytes
-    and spells_flight(words[2], movement.flight)
-}
-
-spec fn spells_time(word: [u8], minute: Int) -> Bool {
-  word.size == 5
-    and word[0] == '0' + minute / 600
-    and word[1] == '0' + minute / 60 % 10
-    and word[2] == ':'
-    and word[3] == '0' + minute % 60 / 10
-    and word[4] == '0' + minute % 10
 }
