@@ -119,3 +119,16 @@ proof fn lines_agree(raw: [List<u8>], lines: [Line], last: Int, airline: Airline
     is_faulty(lines[..last], at, airline) == is_bad(raw, at, airline)
   }
 }
+
+// The harm that must never happen: an upload that died is taken for a whole schedule. Wherever a
+// file with no bad lines is cut, what's left is refused, or else still has all of its movements.
+pub proof fn a_cut_file_loses_no_flights(airline: Airline, contents: [u8], size: Int) {
+  require 0 <= size <= contents.size
+  claim if parse(airline, contents) returns some(whole) {
+    if whole.bad_lines.is_empty() and parse(airline, contents[..size]) returns some(part) {
+      every each: Movement { part.movements.has(each) == whole.movements.has(each) }
+    }
+  }
+
+  cut_keeps_good_lines(airline, contents, size)
+}

@@ -1,0 +1,112 @@
+// Why a file that's cut short can't lose flights and still end with END.
+part of schedule
+
+proof fn cut_keeps_good_lines(airline: Airline, contents: [u8], size: Int) {
+  require 0 <= size <= contents.size
+
+  spec whole = lines_of(contents)
+  spec part = lines_of(contents[..size])
+  claim if ends_with_end(contents[..size])
+      and every at in 0..whole.size { not is_bad(whole, at, airline) } {
+    every each: Movement {
+      (any at in 0..part.size { is_good(part, at, airline, each) })
+        == (any at in 0..whole.size { is_good(whole, at, airline, each) })
+    }
+  }
+
+  if not ends_with_end(contents[..size]) or any at in 0..whole.size { is_bad(whole, at, airline) } {
+    return
+  }
+
+  if contents.starts_with([0xef, 0xbb, 0xbf]) and size >= 3 {
+    cut_lines(contents[3..], size - 3)
+    prove contents[..size][3..] == contents[3..][..size - 3]
+  } else {
+    cut_lines(contents, size)
+    if size < 3 { parts_are_short(contents[..size]) }
+  }
+
+  prove is_cut_of(part, whole)
+  prove every last in 0..part.size {
+    if is_last_end(part, last) {
+      every each: Movement {
+        every at: Int {
+          is_good(part, at, airline, each) == is_good(whole, at, airline, each)
+        }
+      }
+    }
+  } by {
+    cut_after_end(part, whole, last, airline)
+  }
+}
+
+// Whether `part` has the first lines of `whole`, the last of them perhaps cut short.
+spec fn is_cut_of(part: [List<u8>], whole: [List<u8>]) -> Bool {
+  0 < part.size <= whole.size
+    and (every at in 0..part.size - 1 { part[at] == whole[at] })
+    and part[part.size - 1].is_prefix_of(whole[part.size - 1])
+}
+
+proof fn cut_lines(bytes: [u8], size: Int) {
+  require 0 <= size <= bytes.size
+  decreases size
+  claim is_cut_of(bytes[..size].parts('\n'), bytes.parts('\n'))
+
+  end = bytes.find_or_end('\n')
+  if end < size {
+    prove bytes[..size].find_or_end('\n') == end
+    prove bytes[..size][end + 1..] == bytes[end + 1..][..size - end - 1]
+    cut_lines(bytes[end + 1..], size - end - 1)
+  } else {
+    prove bytes[..size].find_or_end('\n') == size
+  }
+}
+
+proof fn parts_are_short(bytes: [u8]) {
+  claim every line in bytes.parts('\n') { line.size <= bytes.size }
+}
+
+proof fn cut_after_end(part: [List<u8>], whole: [List<u8>], last: Int, airline: Airline) {
+  require is_cut_of(part, whole), is_last_end(part, last)
+  require every at in 0..whole.size { not is_bad(whole, at, airline) }
+  claim every each: Movement {
+    every at: Int {
+      is_good(part, at, airline, each) == is_good(whole, at, airline, each)
+    }
+  }
+
+  cut_keeps_first_letter(part[last], whole[last])
+  prove every at in 0..whole.size {
+    every each: Movement {
+      if spells(whole[at], each) {
+        whole[at].trim().size > 0 and '0' <= whole[at].trim()[0] <= '9'
+      }
+    }
+  } by {
+    starts_with_digit(whole[at])
+  }
+
+  prove every at in 0..part.size {
+    every each: Movement {
+      if spells(part[at], each) {
+        part[at].trim().size > 0 and '0' <= part[at].trim()[0] <= '9'
+      }
+    }
+  } by {
+    starts_with_digit(part[at])
+  }
+
+  prove not is_bad(whole, last, airline)
+  prove is_last_end(whole, last)
+}
+
+proof fn cut_keeps_first_letter(part: [u8], whole: [u8]) {
+  require part.is_prefix_of(whole), part.trim().size > 0
+  claim whole.trim().size > 0 and whole.trim()[0] == part.trim()[0]
+}
+
+proof fn starts_with_digit(line: [u8]) {
+  claim every each: Movement {
+    if spells(line, each) { line.trim().size > 0 and '0' <= line.trim()[0] <= '9' }
+  }
+}
