@@ -1,7 +1,7 @@
 // Checks every rolling window of a day against the limits.
 import ./counts { Measure }
 import ./day { Day, Span, Window, held_by, is_in_time_order, is_measured }
-import ./limits { Limits }
+import ./limits { Limits, limit_on }
 import ./movement { Movement, minutes_per_day }
 
 // One limit that one window is over. The window's earliest movements use up the limit, and `beyond`
@@ -21,11 +21,13 @@ pub fn find(day: Day, limits: Limits) -> List<Breach> {
   }
 
   claim every breach in result { is_exact(breach, day.movements, limits) }
+  claim is_in_order(result)
 
   find_in_span(day, limits, :hour) + find_in_span(day, limits, :quarter)
 }
 
 fn find_in_span(day: Day, limits: Limits, span: Span) -> List<Breach> {
+  claim is_in_order(result) and every breach in result { breach.window.span == span }
   claim every breach in result { is_exact(breach, day.movements, limits) }
   claim every window: Window {
     every measure: Measure {
@@ -37,6 +39,8 @@ fn find_in_span(day: Day, limits: Limits, span: Span) -> List<Breach> {
 
   var found = List<Breach>()
   for start in 0..minutes_per_day - span.minutes + 1 {
+    invariant is_in_order(found)
+      and every breach in found { breach.window.span == span and breach.window.start < start }
     invariant every window: Window {
       every measure: Measure {
         if window.span == span
@@ -54,6 +58,7 @@ fn find_in_span(day: Day, limits: Limits, span: Span) -> List<Breach> {
 }
 
 fn find_in_window(day: Day, limits: Limits, window: Window) -> List<Breach> {
+  claim is_in_order(result) and every breach in result { breach.window == window }
   claim every breach in result { is_exact(breach, day.movements, limits) }
   claim every measure: Measure {
     if is_over(day.movements, limits, window, measure) { is_reported(result, window, measure) }
@@ -72,8 +77,21 @@ fn find_in_window(day: Day, limits: Limits, window: Window) -> List<Breach> {
   found
 }
 
+// The order is strict, so no breach comes twice.
+pub spec fn is_in_order(breaches: [Breach]) -> Bool {
+  every later in 0..breaches.size {
+    every earlier in 0..later { comes_before(breaches[earlier], breaches[later]) }
+  }
+}
+
+spec fn comes_before(a: Breach, b: Breach) -> Bool {
+  if a.window.span != b.window.span { return a.window.span is :hour }
+  if a.window.start != b.window.start { return a.window.start < b.window.start }
+  Int(a.measure) < Int(b.measure)
+}
+
 spec fn is_over(movements: [Movement], limits: Limits, window: Window, measure: Measure) -> Bool {
-  held_by(movements, window, measure).size > limits.get(window.span, measure)
+  held_by(movements, window, measure).size > limit_on(limits, window.span, measure)
 }
 
 spec fn is_reported(breaches: [Breach], window: Window, measure: Measure) -> Bool {
@@ -82,7 +100,7 @@ spec fn is_reported(breaches: [Breach], window: Window, measure: Measure) -> Boo
 
 spec fn is_exact(breach: Breach, movements: [Movement], limits: Limits) -> Bool {
   held = held_by(movements, breach.window, breach.measure)
-  breach.limit == limits.get(breach.window.span, breach.measure)
+  breach.limit == limit_on(limits, breach.window.span, breach.measure)
     and held.size > breach.limit
     and breach.beyond == held[breach.limit..]
 }
@@ -98,7 +116,7 @@ pub proof fn a_clean_day_is_within_limits(
 ) {
   claim if find(day, limits) returns found {
     if found.is_empty() {
-      count_from(day.movements, from, span, measure) <= limits.get(span, measure)
+      count_from(day.movements, from, span, measure) <= limit_on(limits, span, measure)
     }
   }
 
@@ -109,7 +127,8 @@ pub proof fn a_clean_day_is_within_limits(
 }
 
 spec fn count_from(movements: [Movement], from: Int, span: Span, measure: Measure) -> Int {
-  movements.count(each => from <= each.minute < from + span.minutes and is_measured(each, measure))
+  length = if span is :hour { 60 } else { 15 }
+  movements.count(each => from <= each.minute < from + length and is_measured(each, measure))
 }
 
 pub proof fn flights_are_in_time_order(day: Day, limits: Limits) {

@@ -1,7 +1,7 @@
 // What the watcher writes to its log.
 import logging
 import system
-import ./breaches { Breach }
+import ./breaches { Breach, is_in_order }
 import ./drop_folder { Finding, file_name }
 import ./flight { Airline }
 import ./report
@@ -34,6 +34,8 @@ pub fn log_ignored(name: Str) {
 }
 
 pub fn log_recheck(movements: Int, found: [Breach]) {
+  proved require is_in_order(found)
+
   logging.log(:info, "recheck", numbers: [
     ("movements", movements),
     ("windows_over", report.count_windows(found)),

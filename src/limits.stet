@@ -11,6 +11,8 @@ pub Capacity is Shown, FromText {
   fn text(self) -> Text { "{@arrivals}/{@departures}/{@total}" }
 
   fn read(text: Str) -> Capacity? {
+    claim every capacity: Capacity { (result == capacity) == spells_capacity(text, capacity) }
+
     [arrivals, departures, total] = text.split('/').list() else return none
     Capacity {
       arrivals: try read_limit(arrivals),
@@ -20,11 +22,21 @@ pub Capacity is Shown, FromText {
   }
 }
 
+spec fn spells_capacity(text: [u8], capacity: Capacity) -> Bool {
+  parts = text.parts('/')
+  parts.size == 3
+    and parts[0].parse_digits(10) == capacity.arrivals
+    and parts[1].parse_digits(10) == capacity.departures
+    and parts[2].parse_digits(10) == capacity.total
+}
+
 fn read_limit(digits: Str) -> Size? { Size.of(try digits.parse_digits(10)) }
 
 pub data Limits { hour: Capacity, quarter: Capacity }
 
 pub fn Limits.get(self, span: Span, measure: Measure) -> Size {
+  claim result == limit_on(self, span, measure)
+
   capacity = match span {
     :hour => @hour
     :quarter => @quarter
@@ -34,5 +46,17 @@ pub fn Limits.get(self, span: Span, measure: Measure) -> Size {
     :arrivals => capacity.arrivals
     :departures => capacity.departures
     :total => capacity.total
+  }
+}
+
+// The limit that applies, stated plainly for the claims.
+pub spec fn limit_on(limits: Limits, span: Span, measure: Measure) -> Int {
+  match (span, measure) {
+    (:hour, :arrivals) => limits.hour.arrivals
+    (:hour, :departures) => limits.hour.departures
+    (:hour, :total) => limits.hour.total
+    (:quarter, :arrivals) => limits.quarter.arrivals
+    (:quarter, :departures) => limits.quarter.departures
+    (:quarter, :total) => limits.quarter.total
   }
 }
