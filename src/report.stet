@@ -2,16 +2,38 @@
 import ./board { Board }
 import ./breaches { Breach, is_in_order }
 import ./drop_folder { Holdup, file_name }
+import ./flight { Airline }
 import ./movement { Movement }
+import ./schedule { BadLine, Schedule }
 
 // Each report is complete in itself. It repeats every problem with a file that's still there, so
 // that nobody takes a clean result to cover flights that weren't counted.
 pub fn render(now: Moment, board: Board, found: [Breach]) -> Text {
   proved require is_in_order(found)
+  claim result
+    == "Recheck at {now}\n{counted_line(board)}\n".bytes
+      + problem_lines(board).flat_map(line => line.bytes + ['\n'])
+      + found.flat_map(breach => breach_text(breach) + ['\n'])
+      + "Windows over a limit: ".bytes
+      + decimal(windows_in(found))
+      + "\n\n".bytes
 
   var report = "Recheck at {now}\n{counted_line(board)}\n"
-  for line in problem_lines(board) { report.add("{line}\n") }
-  for breach in found { report.add("{breach_line(breach)}\n") }
+  spec head = report
+  problems = problem_lines(board)
+  for at, line in problems {
+    invariant report == head.bytes + problems[..at].flat_map(done => done.bytes + ['\n'])
+
+    report.add("{line}\n")
+  }
+
+  spec top = report
+  for at, breach in found {
+    invariant report == top.bytes + found[..at].flat_map(done => breach_text(done) + ['\n'])
+
+    report.add("{breach_line(breach)}\n")
+  }
+
   report.add("Windows over a limit: {count_windows(found)}\n\n")
   report
 }
@@ -21,27 +43,59 @@ fn counted_line(board: Board) -> Text {
   "Movements counted: {if shares.is_empty() { "none" } else { shares.join(", ") }}"
 }
 
+// There's a line for each file that's held up and for each bad line, and no others.
 fn problem_lines(board: Board) -> List<Text> {
-  var lines = List<Text>()
-  for airline in board.holdups.keys().sorted() {
-    effect = if board.schedules.has(airline) {
-      "its last complete version counts"
-    } else {
-      "it isn't counted"
-    }
+  claim every airline, _ in board.holdups { has_line(result, "{airline}.txt ") }
+  claim every _, own in board.schedules { lists_bad_lines(result, own) }
+  claim result.size == board.holdups.size + board.schedules.values().sum(own => own.bad_lines.size)
 
-    lines.push("{file_name(airline)} {describe(board.holdups[airline]).unquoted()}, so {effect}")
+  var lines = board.holdups.keys().sorted().map(airline => holdup_line(board, airline))
+  spec first = lines
+  airlines = board.schedules.keys().sorted()
+  for at, airline in airlines {
+    invariant first.is_prefix_of(lines)
+    invariant every done in airlines[..at] { lists_bad_lines(lines, board.schedules[done]) }
+    invariant lines.size == board.holdups.size + airlines[..at].sum(done => bad_count(board, done))
+
+    lines.append(board.schedules[airline].bad_lines.map(bad => bad_line(airline, bad)))
   }
 
-  for airline in board.schedules.keys().sorted() {
-    for bad in board.schedules[airline].bad_lines {
-      lines.push(
-        "{file_name(airline)} line {bad.number} isn't counted: {bad.problem.message.unquoted()}"
-      )
-    }
-  }
-
+  proof permutation_sum(airlines, board.schedules.keys(), done => bad_count(board, done))
+  prove board.schedules.keys().map(done => bad_count(board, done))
+    == board.schedules.values().map(own => own.bad_lines.size)
   lines
+}
+
+spec fn bad_count(board: Board, airline: Airline) -> Int {
+  if board.schedules.get(airline) is some(own) { own.bad_lines.size } else { 0 }
+}
+
+spec fn has_line(lines: [Text], start: [u8]) -> Bool {
+  any line in lines { line.starts_with(start) }
+}
+
+spec fn lists_bad_lines(lines: [Text], own: Schedule) -> Bool {
+  every bad in own.bad_lines {
+    has_line(lines, "{own.airline}.txt line {bad.number} isn't counted: ")
+  }
+}
+
+fn holdup_line(board: Board, airline: Airline) -> Text {
+  claim result.starts_with("{airline}.txt ")
+
+  effect = if board.schedules.has(airline) {
+    "its last complete version counts"
+  } else {
+    "it isn't counted"
+  }
+
+  "{file_name(airline)} {describe(board.holdups[airline]).unquoted()}, so {effect}"
+}
+
+fn bad_line(airline: Airline, bad: BadLine) -> Text {
+  claim result.starts_with("{airline}.txt line {bad.number} isn't counted: ")
+
+  "{file_name(airline)} line {bad.number} isn't counted: {bad.problem.message.unquoted()}"
 }
 
 pub fn describe(holdup: Holdup) -> LogLine {
@@ -53,11 +107,17 @@ pub fn describe(holdup: Holdup) -> LogLine {
 }
 
 fn breach_line(breach: Breach) -> Text {
+  claim result == breach_text(breach)
+
   place = "{breach.window.span.minutes} min {breach.window}"
   "{place} {breach.measure.name} {breach.count()}, limit {breach.limit}, beyond it: {list_flights(breach.beyond)}"
 }
 
-pub fn list_flights(movements: [Movement]) -> Text { movements.map(each => "{each}").join(", ") }
+pub fn list_flights(movements: [Movement]) -> Text {
+  claim result == flights_text(movements)
+
+  movements.map(each => "{each}").join(", ")
+}
 
 // A window may be over as many as three limits, and its breaches come together.
 pub fn count_windows(found: [Breach]) -> Int {
@@ -79,4 +139,44 @@ proof fn runs_are_windows(found: [Breach]) {
   claim found.chunks_by(breach => breach.window).size == windows_in(found)
 
   if found.size > 0 { runs_are_windows(found[1..]) }
+}
+
+spec fn breach_text(breach: Breach) -> [u8] {
+  (length, start) = (if breach.window.span is :hour { 60 } else { 15 }, breach.window.start)
+  measure = match breach.measure {
+    :arrivals => "arrivals"
+    :departures => "departures"
+    :total => "total"
+  }
+
+  decimal(length)
+    + " min ".bytes
+    + time_text(start)
+    + "-".bytes
+    + time_text(start + length - 1)
+    + " ".bytes
+    + measure.bytes
+    + " ".bytes
+    + decimal(breach.limit + breach.beyond.size)
+    + ", limit ".bytes
+    + decimal(breach.limit)
+    + ", beyond it: ".bytes
+    + flights_text(breach.beyond)
+}
+
+spec fn flights_text(movements: [Movement]) -> [u8] {
+  movements.map(movement_text).join(", ".bytes)
+}
+
+spec fn movement_text(movement: Movement) -> List<u8> {
+  code = if movement.direction is :arrival { " ARR " } else { " DEP " }
+  time_text(movement.minute)
+    + code.bytes
+    + movement.flight.airline.bytes
+    + decimal(movement.flight.number)
+    + movement.flight.suffix.bytes
+}
+
+spec fn time_text(minute: Int) -> [u8] {
+  zero_padded(minute / 60, 2) + ":".bytes + zero_padded(minute % 60, 2)
 }

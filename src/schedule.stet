@@ -3,7 +3,7 @@ part schedule_rules, proofs/cut_files
 
 import time
 import ./flight { Airline, Flight, spells_flight }
-import ./movement { Direction, Minute, Movement }
+import ./movement { Direction, Minute, Movement, spells_time }
 
 pub table Problem | message: LogLine {
   not_utf8        | "the line isn't UTF-8"

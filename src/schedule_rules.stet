@@ -74,15 +74,6 @@ pub spec fn spells(line: [u8], movement: Movement) -> Bool {
     and spells_flight(words[2], movement.flight)
 }
 
-spec fn spells_time(word: [u8], minute: Int) -> Bool {
-  word.size == 5
-    and word[0] == '0' + minute / 600
-    and word[1] == '0' + minute / 60 % 10
-    and word[2] == ':'
-    and word[3] == '0' + minute % 60 / 10
-    and word[4] == '0' + minute % 10
-}
-
 // These two are `is_good` and `is_bad`, for the parsed lines that come before END.
 spec fn is_counted(lines: [Line], at: Int, airline: Airline, movement: Movement) -> Bool {
   0 <= at < lines.size
