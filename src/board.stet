@@ -1,5 +1,5 @@
 // The schedule that counts now for each airline, and the files that can't be used yet.
-import ./day { Day }
+import ./day { Day, is_in_report_order }
 import ./drop_folder { Finding, Holdup }
 import ./flight { Airline }
 import ./movement { Movement }
@@ -18,6 +18,18 @@ pub spec fn Board.has(self, movement: Movement) -> Bool {
   @schedules.get(movement.flight.airline) is some(own) and own.movements.has(movement)
 }
 
+// Whether a list has just the movements that count, once each and in order.
+pub spec fn Board.is_listed_by(self, movements: [Movement]) -> Bool {
+  has_no_repeats(movements)
+    and is_in_report_order(movements)
+    and every each: Movement { movements.has(each) == @has(each) }
+}
+
+// Whether every line of every file counts.
+pub spec fn Board.is_whole(self) -> Bool {
+  @holdups.size == 0 and every _, own in @schedules { own.bad_lines.size == 0 }
+}
+
 // Takes in what a look at an airline's file found. Returns whether there's anything new to report,
 // which there always is for a complete file.
 pub fn Board.update(edit self, airline: Airline, finding: Finding) -> Bool {
@@ -30,6 +42,21 @@ pub fn Board.update(edit self, airline: Airline, finding: Finding) -> Bool {
     }
   }
 
+  // A file is shown as held up until it's complete or gone, and its bad lines go with its schedule.
+  claim match finding {
+    :complete(newer) => @schedules.get(airline) == newer and not @holdups.has(airline)
+    :missing => not @schedules.has(airline) and not @holdups.has(airline)
+    :held_up(reason) => @schedules == old @schedules and @holdups.get(airline) == reason
+  }
+
+  claim every other: Airline {
+    if other != airline {
+      @schedules.get(other) == (old @schedules).get(other)
+        and @holdups.get(other) == (old @holdups).get(other)
+    }
+  }
+
+  claim if finding is :complete(_) { result }
   claim result or (@schedules == old @schedules and @holdups == old @holdups)
 
   match finding {
@@ -53,13 +80,14 @@ pub fn Board.update(edit self, airline: Airline, finding: Finding) -> Bool {
 
 // Whether any file or line has been left out.
 pub fn Board.has_problems(self) -> Bool {
+  claim result == not @is_whole()
+
   not @holdups.is_empty() or @schedules.any((_, own) => not own.bad_lines.is_empty())
 }
 
 // The day is built afresh each time, so nothing of a replaced schedule can linger in its counts.
 pub fn Board.day(self) -> Day {
-  claim every each: Movement { result.movements.has(each) == @has(each) }
-  claim has_no_repeats(result.movements)
+  claim @is_listed_by(result.movements)
 
   Day.new(@all_movements())
 }

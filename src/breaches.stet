@@ -14,14 +14,7 @@ pub fn Breach.count(self) -> Int { @limit + @beyond.size }
 // before midnight or ran past it would hold only part of what the day's first or last one does, so
 // those aren't needed.
 pub fn find(day: Day, limits: Limits) -> List<Breach> {
-  claim every window: Window {
-    every measure: Measure {
-      is_reported(result, window, measure) == is_over(day.movements, limits, window, measure)
-    }
-  }
-
-  claim every breach in result { is_exact(breach, day.movements, limits) }
-  claim is_in_order(result)
+  claim are_breaches_of(result, day.movements, limits)
 
   find_in_span(day, limits, :hour) + find_in_span(day, limits, :quarter)
 }
@@ -75,6 +68,17 @@ fn find_in_window(day: Day, limits: Limits, window: Window) -> List<Breach> {
   }
 
   found
+}
+
+// Whether these are just the limits that the movements are over, each with its exact flights.
+pub spec fn are_breaches_of(found: [Breach], movements: [Movement], limits: Limits) -> Bool {
+  is_in_order(found)
+    and (every breach in found { is_exact(breach, movements, limits) })
+    and every window: Window {
+      every measure: Measure {
+        is_reported(found, window, measure) == is_over(movements, limits, window, measure)
+      }
+    }
 }
 
 // The order is strict, so no breach comes twice.

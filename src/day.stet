@@ -44,6 +44,21 @@ pub spec fn is_in_time_order(movements: [Movement]) -> Bool {
   }
 }
 
+// By time, then by flight, and then with an arrival before a departure.
+pub spec fn is_in_report_order(movements: [Movement]) -> Bool {
+  every later in 0..movements.size {
+    every earlier in 0..later { may_precede(movements[earlier], movements[later]) }
+  }
+}
+
+spec fn may_precede(a: Movement, b: Movement) -> Bool {
+  if a.minute != b.minute { return a.minute < b.minute }
+  if a.flight.airline != b.flight.airline { return a.flight.airline < b.flight.airline }
+  if a.flight.number != b.flight.number { return a.flight.number < b.flight.number }
+  if a.flight.suffix != b.flight.suffix { return a.flight.suffix < b.flight.suffix }
+  a.direction is :arrival or b.direction is :departure
+}
+
 spec fn is_tally_of(tally: Counts, movements: [Movement]) -> Bool {
   every measure: Measure {
     tally.get(measure) == F64(movements.count(each => is_measured(each, measure)))
@@ -58,6 +73,7 @@ pub type Day { pub readonly movements: List<Movement>, running: List<Counts> }
 
 pub fn Day.new(unsorted: [Movement]) -> Day {
   claim is_permutation(result.movements, unsorted)
+  claim is_in_report_order(result.movements)
 
   // The flight settles a tie, so that the order doesn't depend on which file landed first.
   movements = unsorted.sorted_by(each => (each.minute, each.flight, Int(each.direction)))

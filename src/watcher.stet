@@ -6,7 +6,8 @@ import tasks
 import unix
 import ./agenda { Agenda }
 import ./board { Board }
-import ./breaches
+import ./breaches { Breach, are_breaches_of }
+import ./day { Day }
 import ./drop_folder
 import ./event_log
 import ./limits { Limits }
@@ -22,6 +23,14 @@ type Watcher {
 // Checks what's in the folder now. Returns true if every file counts in full and no window is over
 // a limit.
 pub fn check_once(folder: Path, limits: Limits) -> Bool {
+  claim if succeeds {
+    any report.render(_, board, found) returned text {
+      are_breaches_on(found, board, limits)
+        and io.printed() == text.bytes
+        and result == (found.is_empty() and board.is_whole())
+    }
+  }
+
   var watcher = Watcher { folder, limits }
   watcher.first_check() and not watcher.board.has_problems()
 }
@@ -110,9 +119,24 @@ fn Watcher.look_at_due_files(edit self) -> Bool {
 
 // Returns true if no window is over a limit.
 fn Watcher.recheck(self) -> Bool {
+  claim if succeeds {
+    any report.render(_, board, found) returned text {
+      identical(board, @board)
+        and are_breaches_on(found, board, @limits)
+        and io.printed() == text.bytes
+        and result == found.is_empty()
+    }
+  }
+
   day = @board.day()
   found = breaches.find(day, @limits)
   event_log.log_recheck(day.movements.size, found)
   io.write_stdout(report.render(Clock.now(), @board, found))
   found.is_empty()
+}
+
+pub spec fn are_breaches_on(found: [Breach], board: Board, limits: Limits) -> Bool {
+  any day: Day {
+    board.is_listed_by(day.movements) and are_breaches_of(found, day.movements, limits)
+  }
 }
