@@ -1,9 +1,49 @@
 import cli
+import file_watch
 import io
 import logging
+import ./board { Board }
+import ./drop_folder
 import ./limits { Capacity, Limits }
 import ./report
 import ./watcher { are_breaches_on }
+
+// Every report is true of the board, by the limits on the command line, and nothing else is
+// printed.
+claim never uses Stdout except [io.write_stdout, cli.read, cli.report]
+
+claim before io.write_stdout(bytes) {
+  any cli.read<Options>(_, _, _, _, _) returned options {
+    last report.render(_, shown, found) returned text
+      and bytes == text.bytes
+      and are_breaches_on(found, shown, Limits { hour: options.hour, quarter: options.quarter })
+  }
+}
+
+// A file's bytes are only read at rest, and the board takes in nothing but what a look found.
+claim never uses files except [
+  drop_folder.read_at_rest,
+  io.list,
+  io.Folder.open_to_read,
+  file_watch.watch_tree_filtered,
+  file_watch.TreeWatch.next_skipping,
+]
+
+claim before Board.update(_, airline, finding) {
+  last drop_folder.look(_, airline, _) returned finding
+}
+
+// The board starts empty, and is only ever what the latest update left.
+claim before Board.update(board, _, _) { is_latest(board) }
+claim before report.render(_, board, _) { is_latest(board) }
+
+spec fn is_latest(shown: Board) -> Bool {
+  if Board.update called {
+    last Board.update(left, _, _) returned _ and identical(left, shown)
+  } else {
+    shown.schedules.size == 0 and shown.holdups.size == 0
+  }
+}
 
 // Watches the schedules in FOLDER, and reports every sixty or fifteen minutes that's over a limit.
 data Options {

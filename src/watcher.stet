@@ -37,6 +37,11 @@ pub fn check_once(folder: Path, limits: Limits) -> Bool {
 
 // Checks what's in the folder now, and again whenever that changes.
 pub fn watch(folder: Path, limits: Limits) {
+  // It never waits for another change while it has news that it hasn't reported.
+  claim before file_watch.TreeWatch.next_skipping(_, _) {
+    after Board.update(_, _, _) returned true { io.write_stdout returned _ }
+  }
+
   // The watch begins before the first listing, so that no file can land unseen between the two.
   var changes = file_watch.watch_tree_filtered(folder, [], is_subfolder)
   var watcher = Watcher { folder, limits }
@@ -95,13 +100,31 @@ fn Watcher.note(edit self, change: unix.Change) {
 
 // Returns whether there's anything new to report.
 fn Watcher.look_at_due_files(edit self) -> Bool {
+  claim identical(@limits, old @limits)
+  claim if succeeds { result == Board.update returned true }
+  claim if succeeds and not result {
+    @board.schedules == old @board.schedules and @board.holdups == old @board.holdups
+  }
+
+  claim after drop_folder.look(_, airline, _) returned found {
+    Board.update(airline: airline, finding: found) returned _
+  }
+
+  claim if succeeds {
+    any Agenda.take_due(_, _) returned due {
+      every airline in due { drop_folder.look(airline: airline) returned _ }
+    }
+  }
+
   due = @agenda.take_due(Clock.monotonic())
   if due.is_empty() { return false }
 
   // The folder isn't kept open, because Linux wouldn't then report its removal.
   folder = io.Folder.open_to_read(@folder)
   var has_news = false
-  for airline in due {
+  for at, airline in due {
+    invariant every done in due[..at] { drop_folder.look(airline: done) returned _ }
+
     finding = drop_folder.look(folder, airline, @agenda.seems_open(airline))
     if @board.update(airline, finding) {
       event_log.log_finding(airline, finding)
