@@ -14,7 +14,33 @@ pub type Agenda {
 
 pub fn Agenda.new() -> Agenda { Agenda {} }
 
+pub spec fn Agenda.is_due_by(self, airline: Airline, time: MonotonicTime) -> Bool {
+  @due_at.get(airline) is some(due) and due <= time
+}
+
 pub fn Agenda.note(edit self, airline: Airline, kind: ChangeKind, now: MonotonicTime) {
+  // Any change to a file's bytes or its name gets it a look, at once if the file is finished.
+  claim match kind {
+    :closed_after_write | :moved_here => @is_due_by(airline, now)
+    :created | :removed | :moved_away | :written =>
+      @due_at.get(airline) == ((old @due_at).get(airline) else now + 250ms)
+    :metadata_changed | :watch_ended | :events_lost | :unreadable => @due_at == old @due_at
+  }
+
+  claim every other: Airline {
+    if other != airline { @due_at.get(other) == (old @due_at).get(other) }
+  }
+
+  // A file seems open from a write until it's closed, or its name is given to another.
+  claim every each: Airline {
+    @seems_open(each) == match kind {
+      :written if each == airline => true
+      :closed_after_write | :moved_here | :created | :removed | :moved_away if each == airline =>
+        false
+      else => (old self).seems_open(each)
+    }
+  }
+
   match kind {
     :closed_after_write | :moved_here => {
       @unclosed.swap_remove(airline)
@@ -40,15 +66,28 @@ pub fn Agenda.look_later(edit self, airline: Airline, now: MonotonicTime) {
 
 // Makes these files due now. It forgets which were open, since their closes may have been missed.
 pub fn Agenda.start_over(edit self, airlines: [Airline], now: MonotonicTime) {
+  claim every airline in airlines { @is_due_by(airline, now) }
+
   @unclosed.clear()
   for airline in airlines { @due_at[airline] = now }
 }
 
 pub fn Agenda.seems_open(self, airline: Airline) -> Bool { @unclosed.has(airline) }
 
-pub fn Agenda.next_due(self) -> MonotonicTime? { @due_at.values().min() }
+pub fn Agenda.next_due(self) -> MonotonicTime? {
+  claim every _, time in @due_at { result is some(first) and first <= time }
+
+  @due_at.values().min()
+}
 
 pub fn Agenda.take_due(edit self, now: MonotonicTime) -> List<Airline> {
+  // It takes just the files that are due, and forgets none of the others.
+  claim every airline: Airline {
+    result.has(airline) == (old self).is_due_by(airline, now)
+      and @due_at.get(airline)
+        == if result.has(airline) { none } else { (old @due_at).get(airline) }
+  }
+
   due = @due_at.keys().filter(airline => @due_at[airline] <= now)
   @due_at.retain((_, time) => time > now)
   due

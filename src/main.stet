@@ -5,8 +5,9 @@ import logging
 import ./board { Board }
 import ./drop_folder
 import ./limits { Capacity, Limits }
+import ./outcome { are_breaches_on }
 import ./report
-import ./watcher { are_breaches_on }
+import ./watcher
 
 // Every report is true of the board, by the limits on the command line, and nothing else is
 // printed.

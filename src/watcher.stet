@@ -6,11 +6,11 @@ import tasks
 import unix
 import ./agenda { Agenda }
 import ./board { Board }
-import ./breaches { Breach, are_breaches_of }
-import ./day { Day }
+import ./breaches
 import ./drop_folder
 import ./event_log
 import ./limits { Limits }
+import ./outcome { are_breaches_on }
 import ./report
 
 type Watcher {
@@ -156,10 +156,4 @@ fn Watcher.recheck(self) -> Bool {
   event_log.log_recheck(day.movements.size, found)
   io.write_stdout(report.render(Clock.now(), @board, found))
   found.is_empty()
-}
-
-pub spec fn are_breaches_on(found: [Breach], board: Board, limits: Limits) -> Bool {
-  any day: Day {
-    board.is_listed_by(day.movements) and are_breaches_of(found, day.movements, limits)
-  }
 }

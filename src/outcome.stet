@@ -1,0 +1,46 @@
+// What it means for a report to be true of the board, for the claims. None of this runs.
+import ./board { Board }
+import ./breaches { Breach, are_breaches_of }
+import ./counts { Measure }
+import ./day { Day, Span, Window, held_by, is_measured }
+import ./limits { Limits, limit_on }
+import ./movement { Movement, minutes_per_day }
+import ./schedule { has_no_repeats }
+
+pub spec fn are_breaches_on(found: [Breach], board: Board, limits: Limits) -> Bool {
+  any day: Day {
+    board.is_listed_by(day.movements) and are_breaches_of(found, day.movements, limits)
+  }
+}
+
+// The harm that must never happen: a report with no breach, though some of the flights that count
+// are too many for a run of minutes, whichever airlines they belong to and wherever it starts.
+pub proof fn a_clean_report_is_within_limits(
+  board: Board,
+  limits: Limits,
+  crowd: [Movement],
+  from: Int,
+  span: Span,
+  measure: Measure,
+) {
+  require are_breaches_on([], board, limits)
+  require has_no_repeats(crowd)
+  require every each in crowd {
+    board.has(each)
+      and is_measured(each, measure)
+      and from <= each.minute < from + if span is :hour { 60 } else { 15 }
+  }
+
+  claim crowd.size <= limit_on(limits, span, measure)
+
+  nearest = Window { span, start: from.clamp(0, minutes_per_day - span.minutes) }
+  prove every day: Day {
+    if board.is_listed_by(day.movements) and are_breaches_of([], day.movements, limits) {
+      crowd.size <= limit_on(limits, span, measure)
+    }
+  } by {
+    spec held = held_by(day.movements, nearest, measure)
+    prove every each in crowd { held.has(each) }
+    pigeonhole(crowd, each => each, held)
+  }
+}
