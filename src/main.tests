@@ -2,6 +2,7 @@
 import file_details
 import io
 import sim
+import tasks
 import server/scenarios {
   HostProcess, main_host, remove_file, run_command, start_command, wait, write_file,
 }
@@ -192,6 +193,140 @@ test "a file that's rewritten at any point of the first check ends up counted" w
     if operation == 40 { expect rewrite is none }  // So no operation was left out.
     expect settled_report(process) == clear(if rewrite is none { "BA 1" } else { "BA 2" })
     process.signal(:term)
+  })
+}
+
+type Flights = Int where 0 <= it <= 3
+
+// What an airline may do with its file.
+type Upload =
+  | nothing
+  | writes(Flights)
+  | renames_in(Flights)
+  | links_in(Flights)
+  | dies(Flights)
+  | removes
+  | renames_away
+
+// The airlines act at the same time in each round.
+type Rounds = List<[Upload; 3]> where it.size <= 6
+
+const airlines = ["AF", "BA", "LH"]
+
+// All are at 00:00, so they're in just one hour and one quarter. Their numbers show the round.
+fn flights_of(airline: Str, round: Int, count: Flights) -> List<Text> {
+  List.filled_by(count, index => "00:00 ARR {airline}{round}{index}")
+}
+
+fn write_slowly(path: Path, lines: [Text]) {
+  writer = io.open_to_write(path)
+  writer.resize(0)
+  for line in lines {
+    writer.add("{line}\n")
+    wait(100ms)
+  }
+
+  writer.close()
+}
+
+fn carry_out(upload: Upload, airline: Str, round: Int) {
+  path: Path = "drop/{airline}.txt"
+  aside: Path = "drop/.{airline}{round}"
+  match upload {
+    :nothing => {}
+    :writes(count) => write_slowly(path, flights_of(airline, round, count) + ["END"])
+    :renames_in(count) => {
+      write_slowly(aside, flights_of(airline, round, count) + ["END"])
+      io.rename(aside, path)
+    }
+    :links_in(count) => {
+      write_slowly(aside, flights_of(airline, round, count) + ["END"])
+      io.remove(path)
+      file_details.make_hard_link(aside, path)
+      io.remove(aside)
+    }
+    :dies(count) => write_slowly(path, flights_of(airline, round, count))
+    :removes => io.remove(path)
+    :renames_away => if io.exists(path) { io.rename(path, aside) }
+  }
+}
+
+// An airline's last complete file, and whether an unfinished one has been left in its place.
+data Known { flights: List<Text>? = none, has_died: Bool = false }
+
+fn expected_report(model: [Known; 3]) -> Text {
+  var shares = List<Text>(), lines = List<Text>(), all = List<Text>()
+  for at, known in model {
+    if known.flights is some(flights) {
+      shares.push("{airlines[at]} {flights.size}")
+      all.extend(flights)
+    }
+
+    if known.has_died {
+      effect = if known.flights is none {
+        "it isn't counted"
+      } else {
+        "its last complete version counts"
+      }
+
+      lines.push("{airlines[at]}.txt doesn't end with END, so {effect}")
+    }
+  }
+
+  for window in ["60 min 00:00-00:59", "15 min 00:00-00:14"] {
+    for (measure, limit) in [("arrivals", 1), ("total", 2)] {
+      if all.size > limit {
+        lines.push(
+          "{window} {measure} {all.size}, limit {limit}, beyond it: {all[limit..].join(", ")}"
+        )
+      }
+    }
+  }
+
+  lines.insert(0, "Movements counted: {if shares.is_empty() { "none" } else { shares.join(", ") }}")
+  lines.push("Windows over a limit: {if all.size > 1 { 2 } else { 0 }}")
+  lines.join("\n")
+}
+
+test "the report agrees with a model, as three airlines act at once" (rounds: Rounds)
+    with scenarios {
+  with_watcher(process => {
+    var model = [Known {}, Known { flights: flights_of("BA", 1, 1) }, Known {}]
+    write_file("drop/BA.txt", "00:00 ARR BA10\nEND\n")
+    expect settled_report(process) == expected_report(model)
+
+    for index, uploads in rounds {
+      round = index + 2
+      _ = tasks.map([0, 1, 2], at => on_host(() => carry_out(uploads[at], airlines[at], round)))
+      for at, upload in uploads {
+        match upload {
+          :nothing => {}
+          :writes(count) | :renames_in(count) | :links_in(count) => {
+            model[at] = Known { flights: flights_of(airlines[at], round, count) }
+          }
+          :dies(_) => model[at].has_died = true
+          :removes | :renames_away => model[at] = Known {}
+        }
+      }
+
+      expect settled_report(process) == expected_report(model)
+    }
+  })
+}
+
+test "a file that's open when the watcher starts counts once it's closed" with scenarios {
+  with_files([("drop/.upload", "07:00 ARR BA1\nEND\n")], () => {
+    on_host(() => {
+      // Its close is reported under the other name, so only a retry can find that it's ready.
+      writer = io.open_to_write("drop/.upload")
+      file_details.make_hard_link("drop/.upload", "drop/BA.txt")
+      process = start_command(arguments)
+      expect settled_report(process)
+        == clear("none\nBA.txt is still being written, so it isn't counted")
+      writer.close()
+      expect settled_report(process) == clear("BA 1")
+      process.signal(:term)
+    })
   })
 }
 

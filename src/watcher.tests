@@ -1,0 +1,25 @@
+import system { FakeDisk }
+import ./limits { Capacity }
+
+with Fs, Disk, FileInfo, FileControl = FakeDisk.new()
+
+test "after changes were lost, it finds every file that came, changed or went" {
+  io.make_folders("drop")
+  for (name, contents) in [("AF", "07:00 ARR AF1\n"), ("BA", "END"), ("KL", "END")] {
+    io.save("drop/{name}.txt", contents)
+  }
+
+  roomy = Capacity { arrivals: 9, departures: 9, total: 9 }
+  var watcher = Watcher { folder: "drop", limits: Limits { hour: roomy, quarter: roomy } }
+  watcher.start_over()
+  expect watcher.look_at_due_files() and watcher.board.holdups.keys() == ["AF"]
+
+  io.remove("drop/AF.txt")
+  io.remove("drop/KL.txt")
+  io.save("drop/BA.txt", "07:00 ARR BA1\nEND")
+  io.save("drop/LH.txt", "08:00 ARR LH1\nEND")
+  watcher.note(unix.Change { id: -1, kind: :events_lost })
+  expect watcher.look_at_due_files() and watcher.board.holdups.is_empty()
+  expect watcher.board.schedules.keys().sorted() == ["BA", "LH"]
+  expect watcher.board.day().movements.map(each => "{each.flight}") == ["BA1", "LH1"]
+}
