@@ -9,7 +9,11 @@ const extension = ".txt"
 pub fn file_name(airline: Airline) -> Text { "{airline}{extension}" }
 
 // An airline's file has just one name, so a copy or a temporary file never counts as well.
-pub fn airline_of(name: Str) -> Airline? { Airline.of(try name.strip_suffix(extension)) }
+pub fn airline_of(name: Str) -> Airline? {
+  claim every airline: Airline { (result == airline) == (name == "{airline}.txt") }
+
+  Airline.of(try name.strip_suffix(extension))
+}
 
 pub type Finding = complete(Schedule) | missing | held_up(Holdup)
 

@@ -4,11 +4,21 @@
 pub type Airline = Text where is_airline_code(it)
 
 fn is_airline_code(text: Str) -> Bool {
+  claim result == match text.bytes {
+    [a, b] => (is_letter(a) or is_letter(b))
+      and (is_letter(a) or '0' <= a <= '9')
+      and (is_letter(b) or '0' <= b <= '9')
+    [a, b, c] => is_letter(a) and is_letter(b) and is_letter(c)
+    else => false
+  }
+
   capitals = text.bytes.count(is_capital)
   digits = text.bytes.count(byte => byte.is_digit())
   (text.size == 2 and capitals >= 1 and capitals + digits == 2)
     or (text.size == 3 and capitals == 3)
 }
+
+spec fn is_letter(byte: u8) -> Bool { 'A' <= byte <= 'Z' }
 
 fn is_capital(byte: u8) -> Bool { byte is 'A'..='Z' }
 
@@ -46,5 +56,5 @@ pub spec fn spells_flight(word: [u8], flight: Flight) -> Bool {
     and word[..start] == flight.airline.bytes
     and word[start..end].parse_digits(10) == flight.number
     and word[end..] == flight.suffix.bytes
-    and (flight.suffix.size == 0 or (flight.suffix.size == 1 and 'A' <= flight.suffix[0] <= 'Z'))
+    and (flight.suffix.size == 0 or (flight.suffix.size == 1 and is_letter(flight.suffix[0])))
 }

@@ -54,6 +54,8 @@ table Misuse | arguments: Str                         | message: Str {
   no_quarter | "drop --hour 2/2/2"                    | "--quarter"
   bad_limit  | "drop --hour 2/2 --quarter 1/1/1"      | "must be three whole numbers"
   swapped    | "drop --hour 1/1/1 --quarter 1/2/1"    | "can't be above its --hour limit"
+  arrivals   | "drop --hour 1/1/1 --quarter 2/1/1"    | "can't be above its --hour limit"
+  total      | "drop --hour 1/1/1 --quarter 1/1/2"    | "can't be above its --hour limit"
 }
 
 test "a wrong command line exits with 2, and reports on no windows" with scenarios {
@@ -337,6 +339,14 @@ test "the watcher exits with 2 if its folder is removed" with scenarios {
   })
 }
 
+test "it exits with 2 if it can't write its report" with scenarios {
+  with_files([("drop/BA.txt", "END\n")], () => {
+    process = start_command(each(arguments, "{arguments} --once"), has_piped_output: true)
+    process.close_output()
+    expect process.wait_for_exit(1m) == 2
+  })
+}
+
 // Returns the log's lines, from just after their times.
 fn log_entries(stderr: Str) -> List<Text> {
   stderr.lines().map(line => line.cut(',').1 else panic("a line of the log has several fields"))
@@ -367,6 +377,39 @@ test "the log has each file, each bad line, each recheck and each breach" with s
       `"level":"info","msg":"recheck","movements":1,"windows_over":0}`,
     ]
   })
+}
+
+test "a file's bad lines and a window's breaches are all in the log" with scenarios {
+  with_files([("drop/BA.txt", "noon\n00:00 ARR BA1\n00:00 DEP BA2\nEND\nEND")], () => {
+    log = run_command("drop --hour 0/9/1 --quarter 0/1/1 --once").stderr
+    expect log_entries(log) == [
+      `"level":"info","msg":"schedule read","file":"BA.txt","movements":2}`,
+      `"level":"warn","msg":"bad line","file":"BA.txt","problem":"expected a time, ARR or DEP, and a flight","line":1}`,
+      `"level":"warn","msg":"bad line","file":"BA.txt","problem":"END has to be the last line","line":4}`,
+      `"level":"info","msg":"recheck","movements":2,"windows_over":2}`,
+      `"level":"warn","msg":"limit breach","window":"00:00-00:59","measure":"arrivals","flights":"00:00 ARR BA1","minutes":60,"count":1,"limit":0}`,
+      `"level":"warn","msg":"limit breach","window":"00:00-00:59","measure":"total","flights":"00:00 DEP BA2","minutes":60,"count":2,"limit":1}`,
+      `"level":"warn","msg":"limit breach","window":"00:00-00:14","measure":"arrivals","flights":"00:00 ARR BA1","minutes":15,"count":1,"limit":0}`,
+      `"level":"warn","msg":"limit breach","window":"00:00-00:14","measure":"total","flights":"00:00 DEP BA2","minutes":15,"count":2,"limit":1}`,
+    ]
+  })
+}
+
+test "a misnamed file is warned of, whether it was there or is renamed in" with scenarios {
+  with_files(
+    [("drop/ba.txt", "END\n"), ("drop/.upload", "END\n"), ("drop/old/BA.txt", "END\n")],
+    () => {
+      process = start_command(arguments)
+      wait(1s)
+      on_host(() => io.rename("drop/.upload", "drop/lh.txt"))
+      wait(1s)
+      expect log_entries(process.stderr()).filter(entry => entry.contains("warn")) == [
+        `"level":"warn","msg":"file ignored, since it isn't named like BA.txt","file":"ba.txt"}`,
+        `"level":"warn","msg":"file ignored, since it isn't named like BA.txt","file":"lh.txt"}`,
+      ]
+      process.signal(:term)
+    },
+  )
 }
 
 test "a breach's flights are all in the log, however many there are" with scenarios {

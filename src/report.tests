@@ -48,3 +48,14 @@ test "a report has each problem with a file, and then each breach" {
     "",
   ]
 }
+
+test "bad lines are in order of airline, whichever file landed first" {
+  var board = Board.new()
+  board.land("LH", "noon\nEND")
+  board.land("BA", "END\n07:00 ARR LH1\nEND")
+  expect report_on(board).lines()[2..5] == [
+    "BA.txt line 1 isn't counted: END has to be the last line",
+    "BA.txt line 2 isn't counted: the flight is another airline's",
+    "LH.txt line 1 isn't counted: expected a time, ARR or DEP, and a flight",
+  ]
+}
