@@ -86,6 +86,7 @@ fn run(options: Options) -> u8 {
 }
 
 fn main() -> u8 {
+  // Once the options are read, it exits as `run` says, or with 2 if that fails.
   claim before run(options) { cli.read<Options> returned options }
   claim run.calls.size <= 1
   claim cli.read<Options> failed _ or run returned result or (run failed _ and result == 2)

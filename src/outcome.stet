@@ -7,6 +7,7 @@ import ./limits { Limits, limit_on }
 import ./movement { Movement, minutes_per_day }
 import ./schedule { has_no_repeats }
 
+// Whether these are just the breaches of the movements that count on the board.
 pub spec fn are_breaches_on(found: [Breach], board: Board, limits: Limits) -> Bool {
   any day: Day {
     board.is_listed_by(day.movements) and are_breaches_of(found, day.movements, limits)
@@ -33,6 +34,7 @@ pub proof fn a_clean_report_is_within_limits(
 
   claim crowd.size <= limit_on(limits, span, measure)
 
+  // The nearest window that lies within the day holds the whole crowd.
   nearest = Window { span, start: from.clamp(0, minutes_per_day - span.minutes) }
   prove every day: Day {
     if board.is_listed_by(day.movements) and are_breaches_of([], day.movements, limits) {
@@ -40,7 +42,6 @@ pub proof fn a_clean_report_is_within_limits(
     }
   } by {
     spec held = held_by(day.movements, nearest, measure)
-    prove every each in crowd { held.has(each) }
     pigeonhole(crowd, each => each, held)
   }
 }

@@ -10,6 +10,8 @@ import ./schedule { BadLine, Schedule }
 // that nobody takes a clean result to cover flights that weren't counted.
 pub fn render(now: Moment, board: Board, found: [Breach]) -> Text {
   proved require is_in_order(found)
+
+  // It has a line for each problem and each breach, in order, and counts each window once.
   claim result
     == "Recheck at {now}\n{counted_line(board)}\n".bytes
       + problem_lines(board).flat_map(line => line.bytes + ['\n'])

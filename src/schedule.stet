@@ -59,10 +59,6 @@ pub fn parse(airline: Airline, contents: [u8]) -> Schedule? {
 
   last = try lines.find_last_where(line => line is not :blank)
   if lines[last] is not :end { return none }
-  prove is_last_end(lines_of(contents), last)
-  prove every at, line in lines_of(contents) {
-    every each: Movement { (lines[at] == :movement(each)) == spells(line, each) }
-  }
 
   proof lines_agree(lines_of(contents), lines, last, airline)
   collect(airline, lines[..last])

@@ -106,6 +106,7 @@ fn Watcher.look_at_due_files(edit self) -> Bool {
     @board.schedules == old @board.schedules and @board.holdups == old @board.holdups
   }
 
+  // Every file that's due is looked at, and the board takes in each finding.
   claim after drop_folder.look(_, airline, _) returned found {
     Board.update(airline: airline, finding: found) returned _
   }

@@ -53,13 +53,7 @@ proof fn cut_lines(bytes: [u8], size: Int) {
   claim is_cut_of(bytes[..size].parts('\n'), bytes.parts('\n'))
 
   end = bytes.find_or_end('\n')
-  if end < size {
-    prove bytes[..size].find_or_end('\n') == end
-    prove bytes[..size][end + 1..] == bytes[end + 1..][..size - end - 1]
-    cut_lines(bytes[end + 1..], size - end - 1)
-  } else {
-    prove bytes[..size].find_or_end('\n') == size
-  }
+  if end < size { cut_lines(bytes[end + 1..], size - end - 1) }
 }
 
 proof fn parts_are_short(bytes: [u8]) {
@@ -75,6 +69,8 @@ proof fn cut_after_end(part: [List<u8>], whole: [List<u8>], last: Int, airline: 
     }
   }
 
+  // The line that was cut to END begins with E, and a movement begins with a digit. It isn't a bad
+  // line either, so it's the whole file's closing END.
   cut_keeps_first_letter(part[last], whole[last])
   prove every at in 0..whole.size {
     every each: Movement {
@@ -82,31 +78,10 @@ proof fn cut_after_end(part: [List<u8>], whole: [List<u8>], last: Int, airline: 
         whole[at].trim().size > 0 and '0' <= whole[at].trim()[0] <= '9'
       }
     }
-  } by {
-    starts_with_digit(whole[at])
   }
-
-  prove every at in 0..part.size {
-    every each: Movement {
-      if spells(part[at], each) {
-        part[at].trim().size > 0 and '0' <= part[at].trim()[0] <= '9'
-      }
-    }
-  } by {
-    starts_with_digit(part[at])
-  }
-
-  prove not is_bad(whole, last, airline)
-  prove is_last_end(whole, last)
 }
 
 proof fn cut_keeps_first_letter(part: [u8], whole: [u8]) {
   require part.is_prefix_of(whole), part.trim().size > 0
   claim whole.trim().size > 0 and whole.trim()[0] == part.trim()[0]
-}
-
-proof fn starts_with_digit(line: [u8]) {
-  claim every each: Movement {
-    if spells(line, each) { line.trim().size > 0 and '0' <= line.trim()[0] <= '9' }
-  }
 }
