@@ -1,7 +1,7 @@
 # Notes
 
 ## Open questions
-- **What does a schedule file look like?** SPEC.md gives no format, so README.md defines a small one. Its last line is `END`, because nothing else tells a whole file from an upload that died halfway. That doesn't protect a file that's overwritten without being truncated, which README.md tells airlines not to do. Would they supply a checksum?
+- **What does a schedule file look like?** SPEC.md gives no format, so README.md defines a small one. Its last line is `END`, because nothing else tells a whole file from an upload that died halfway. That doesn't protect a file that's overwritten without being truncated, which README.md tells airlines not to do. Nor does it protect a file with a stray line that begins with `END`, if its upload dies just there. Would they supply a checksum?
 - **Is the folder one day's schedule?** SPEC.md says "across the day", so it's taken to be. Times have no date, and 23:50 and 00:10 never share a window. An airport that's busy at midnight would need dates.
 - **Do the limits change during the day?** They're taken not to: one set for every sixty minutes, and one for every fifteen.
 - **Does one bad line void its file?** It's taken not to. The other lines count, and every report lists the bad line until it's mended.
@@ -15,8 +15,9 @@
 6. A line that can't be parsed is reported with its number, and never skipped silently.
 
 ## Other rules
-- Flights in the same minute are ordered by airline code, then flight number, then arrival before departure. That decides which of them is beyond a limit.
+- Flights in the same minute are ordered by airline code, then flight number and its letter, then arrival before departure. That decides which of them is beyond a limit.
 - A flight may arrive once and depart once. If a file repeats one, even at another time, the first line counts and the later one is a bad line.
+- Only a line feed ends a line, and a carriage return counts as a space. A byte order mark is ignored, and a comment needn't be UTF-8.
 - Leading zeros don't make another flight: BA012 is BA12, and is reported so. An airline's IATA and ICAO codes count as two airlines.
 - A `--quarter` limit may equal its `--hour` limit, but one above it is refused. A limit may be 0.
 - Only windows that lie within the day are reported, so the last hour starts at 23:00 and the last quarter at 23:45.

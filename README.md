@@ -36,17 +36,25 @@ Run the watcher on the machine whose disk holds the folder, since Linux doesn't 
 
 ## What's proved
 
-For any schedules and any limits:
+For any files and any limits:
 
-- A window's arrivals, departures or total are found to be a breach if and only if they exceed the limit. If there's no breach, no sixty or fifteen minutes anywhere are over a limit.
-- A breach's flights are exactly those beyond the limit, in order of scheduled time.
-- A complete file replaces all of its airline's movements and no other's, and a file that's held up changes none.
-- No flight's arrival or departure is counted twice.
-- Once a file's lines have been parsed, each one before `END` that isn't blank or a comment is either counted or listed as bad under its own number.
-- The function that reads schedule files only does so after a check that found no writer.
+- **Reading.** A file is used only if it had no writer just before its read and just after it, and had the same size, time and identity at both. Nothing else reads a file's bytes.
+- **Whole files.** Such a file gives a schedule if and only if its last line, apart from blank lines and comments, is `END`. If a file with no bad lines is cut short anywhere, what's left is refused, or still has all of its flights.
+- **Lines.** A line counts, as the movement that it spells, if and only if it's well formed, is that airline's and doesn't repeat an earlier line's flight and direction. Every other line is listed as bad under its own number, except for blank lines, comments and the closing `END`. No good line is listed.
+- **Replacing.** A complete file replaces all of its airline's movements and no other's, a missing one withdraws them, and one that's held up changes none. Nothing else changes what counts. No flight's arrival or departure is counted twice.
+- **Windows.** A window's arrivals, departures or total are a breach if and only if they exceed their limit. Each breach comes once, hours before quarters and then in order of time. If there's none, no sixty or fifteen minutes anywhere hold too many of the flights that count.
+- **Flights.** A breach's flights are exactly those beyond the limit, in order of scheduled time and then of flight.
+- **Reports.** Each printed report has just those breaches, for the schedules that count at that moment and the limits that were given, and the number of windows that they're in. It has a line for each bad line and each file that's held up. The watcher prints one before it waits again, whenever a look at a file has changed anything.
+- **Exit status.** `--once` prints one report, and exits with 0 if that has no breach, bad line or held-up file, and otherwise with 1. If it fails on the way, it exits with 2.
 
-A few indexes and lookups are checked at run time, where only a bug could make them fail.
+The proofs stop at what Linux says about a file. For another user's file, "no writer" is a guess from the changes that the watcher has seen. They can't tell a whole file from a mixture that ends with an old `END`, or from a file that's cut just after a bad line's `END`.
+
+They begin once a file is due for a look. The list of due files is proved to take in each change that it's told of, and to forget none, and each file that's taken from it is looked at. Listing the folder, passing its changes on and waking up in time are only tested.
+
+A few indexes and lookups are checked at run time, where only a bug could make them fail. It isn't proved that the program never panics or runs out of memory.
 
 ## What's only tested
 
-Reading the limits and looking them up, splitting and parsing lines, refusing a file without `END`, telling whether a file has a writer, noticing changes, the order of breaches and of flights in the same minute, and the wording of the report and the log. The tests compare the breaches with a slow model, and run the real program while six airlines write at once, a writer dies, and the kernel drops events.
+Besides those, matching options to their names, refusing a wrong option, the reason that's given for a bad line or a held-up file, the order of those lines, the "Movements counted" line, and the log.
+
+The tests compare the breaches with a slow model, and the whole report with a model while three airlines write, rename, link, remove and abandon their files at once. They change a file during its read, and run the real program while six airlines write at once, a writer dies, and the kernel drops events. Another user's files are only tested on a simulated disk.
