@@ -339,6 +339,21 @@ test "the watcher exits with 2 if its folder is removed" with scenarios {
   })
 }
 
+test "the watcher exits with 2 if its path is linked to the next day's folder" with scenarios {
+  with_files([("monday/BA.txt", "07:00 ARR BA1\nEND\n"), ("tuesday/BA.txt", "END\n")], () => {
+    on_host(() => file_details.make_symlink("monday", "drop"))
+    process = start_command(arguments)
+    expect settled_report(process) == clear("BA 1")
+
+    on_host(() => {
+      file_details.make_symlink("tuesday", "next")
+      io.rename("next", "drop")
+    })
+
+    expect process.wait_for_exit(1m) == 2
+  })
+}
+
 test "it exits with 2 if it can't write its report" with scenarios {
   with_files([("drop/BA.txt", "END\n")], () => {
     process = start_command(each(arguments, "{arguments} --once"), has_piped_output: true)
