@@ -22,7 +22,7 @@ Watches a folder where airlines drop their schedules for a day. Whenever a compl
 
 A window starts at every minute, so each fifteen minutes is checked against its own limit and as part of every hour that encloses it. A window's earliest flights use up its limit, and the rest are beyond it.
 
-Standard error gets a log in JSON lines, with each file, bad line, recheck and breach. With `--once` it prints one report, and exits with 0 if all is well, or with 1 for a breach, a bad line or a schedule that it couldn't use. It exits with 2 for a wrong option, or if it can't read the folder or write its report.
+Standard error gets a log in JSON lines, with each file, bad line, recheck and breach. With `--once` it prints one report, and exits with 0 if all is well, or with 1 for a breach, a bad line or a schedule that it couldn't use. It exits with 2 for a wrong option, or if it can't read the folder or write its report. It also does so if the folder is moved, or its path comes to lead to another one, so restart it when you point a link at the next day's folder.
 
 ## Schedule files
 

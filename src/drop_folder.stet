@@ -15,6 +15,28 @@ pub fn airline_of(name: Str) -> Airline? {
   Airline.of(try name.strip_suffix(extension))
 }
 
+// A folder, and the path that led to it. Linux doesn't report that a path has come to lead
+// elsewhere, as when a link on the way is repointed.
+pub type DropFolder { pub readonly path: Path, identity: system.Stat }
+
+pub data FolderReplaced {}
+
+pub FolderReplaced is Shown {
+  fn text(self) -> LogLine { "the folder's path now leads to another folder" }
+}
+
+pub fn DropFolder.at(path: Path) -> DropFolder {
+  DropFolder { path, identity: io.stat(path) else fail io.error(path, :missing) }
+}
+
+// Fails unless the path still leads to the same folder.
+pub fn DropFolder.open(self) -> io.Folder {
+  folder = io.Folder.open_to_read(@path)
+  found = folder.stat() else fail io.error(@path, :missing)
+  if not found.is_same_file(@identity) { fail FolderReplaced {} }
+  folder
+}
+
 pub type Finding = complete(Schedule) | missing | held_up(Holdup)
 
 // Why a file that's there can't be used.

@@ -24,8 +24,9 @@ claim before io.write_stdout(bytes) {
 // A file's bytes are only read at rest, and the board takes in nothing but what a look found.
 claim never uses files except [
   drop_folder.read_at_rest,
+  drop_folder.DropFolder.at,
+  drop_folder.DropFolder.open,
   io.list,
-  io.Folder.open_to_read,
   file_watch.watch_tree_filtered,
   file_watch.TreeWatch.next_skipping,
 ]

@@ -7,14 +7,17 @@ import unix
 import ./agenda { Agenda }
 import ./board { Board }
 import ./breaches
-import ./drop_folder
+import ./drop_folder { DropFolder }
 import ./event_log
 import ./limits { Limits }
 import ./outcome { are_breaches_on }
 import ./report
 
+// How often to check for the changes that Linux doesn't report.
+const patrol_time = 1s
+
 type Watcher {
-  folder: Path,
+  folder: DropFolder,
   limits: Limits,
   board: Board = Board.new(),
   agenda: Agenda = Agenda.new(),
@@ -31,7 +34,7 @@ pub fn check_once(folder: Path, limits: Limits) -> Bool {
     }
   }
 
-  var watcher = Watcher { folder, limits }
+  var watcher = Watcher { folder: DropFolder.at(folder), limits }
   watcher.first_check() and not watcher.board.has_problems()
 }
 
@@ -42,9 +45,10 @@ pub fn watch(folder: Path, limits: Limits) {
     after Board.update(_, _, _) returned true { io.write_stdout returned _ }
   }
 
+  var watcher = Watcher { folder: DropFolder.at(folder), limits }
+
   // The watch begins before the first listing, so that no file can land unseen between the two.
   var changes = file_watch.watch_tree_filtered(folder, [], is_subfolder)
-  var watcher = Watcher { folder, limits }
   _ = watcher.first_check()
 
   while not tasks.is_canceled() {
@@ -66,7 +70,7 @@ fn Watcher.first_check(edit self) -> Bool {
 // Makes every file due, including those that may have gone.
 fn Watcher.start_over(edit self) {
   var airlines = @board.schedules.keys() + @board.holdups.keys()
-  for entry in io.list(@folder) {
+  for entry in io.list(@folder.path) {
     if drop_folder.airline_of(entry.name) is some(airline) {
       airlines.push(airline)
     } else if entry.stat.kind is not :folder {
@@ -79,13 +83,13 @@ fn Watcher.start_over(edit self) {
 
 // It's never zero, since a wait of no time wouldn't collect the changes that have already come.
 fn Watcher.time_to_wait(self) -> Duration {
-  due = @agenda.next_due() else return forever
-  max(due - Clock.monotonic(), 1ms)
+  due = @agenda.next_due() else return patrol_time
+  max(min(due - Clock.monotonic(), patrol_time), 1ms)
 }
 
 fn Watcher.note(edit self, change: unix.Change) {
   match change.kind {
-    :watch_ended => fail io.error(@folder, :missing)
+    :watch_ended => fail io.error(@folder.path, :missing)
     :events_lost => @start_over()
     else => {
       name = system.decode_file_name(change.name)
@@ -117,11 +121,10 @@ fn Watcher.look_at_due_files(edit self) -> Bool {
     }
   }
 
+  // The folder isn't kept open, because Linux wouldn't then report its removal. It's opened even if
+  // nothing is due, to find out whether it's still there.
+  folder = @folder.open()
   due = @agenda.take_due(Clock.monotonic())
-  if due.is_empty() { return false }
-
-  // The folder isn't kept open, because Linux wouldn't then report its removal.
-  folder = io.Folder.open_to_read(@folder)
   var has_news = false
   for at, airline in due {
     invariant every done in due[..at] { drop_folder.look(airline: done) returned _ }

@@ -10,7 +10,11 @@ test "after changes were lost, it finds every file that came, changed or went" {
   }
 
   roomy = Capacity { arrivals: 9, departures: 9, total: 9 }
-  var watcher = Watcher { folder: "drop", limits: Limits { hour: roomy, quarter: roomy } }
+  var watcher = Watcher {
+    folder: DropFolder.at("drop"),
+    limits: Limits { hour: roomy, quarter: roomy },
+  }
+
   watcher.start_over()
   expect watcher.look_at_due_files() and watcher.board.holdups.keys() == ["AF"]
 
