@@ -332,6 +332,18 @@ test "a file that's open when the watcher starts counts once it's closed" with s
   })
 }
 
+test "a file that's linked into place is read again when its original is rewritten" with scenarios {
+  with_watcher(process => {
+    write_file("outbox/LH.txt", "END\n")
+    on_host(() => file_details.make_hard_link("outbox/LH.txt", "drop/LH.txt"))
+    expect settled_report(process) == clear("BA 1, LH 0")
+
+    on_host(() => write_slowly("outbox/LH.txt", ["09:00 ARR LH1", "END"]))
+    wait(1s)
+    expect settled_report(process) == clear("BA 1, LH 1")
+  })
+}
+
 test "the watcher exits with 2 if its folder is removed" with scenarios {
   with_watcher(process => {
     on_host(() => io.remove_tree("drop"))
