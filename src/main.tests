@@ -206,7 +206,9 @@ type Upload =
   | writes(Flights)
   | renames_in(Flights)
   | links_in(Flights)
+  | writes_by_link(Flights)
   | dies(Flights)
+  | dies_by_link(Flights)
   | removes
   | renames_away
 
@@ -231,6 +233,16 @@ fn write_slowly(path: Path, lines: [Text]) {
   writer.close()
 }
 
+// Links an empty file into place and then writes the original, so no write to `path` is reported.
+fn write_by_link(path: Path, original: Path, lines: [Text]) {
+  write_slowly(original, [])
+  io.remove(path)
+  file_details.make_hard_link(original, path)
+  wait(1s)
+  write_slowly(original, lines)
+  wait(1s)
+}
+
 fn carry_out(upload: Upload, airline: Str, round: Int) {
   path: Path = "drop/{airline}.txt"
   aside: Path = "drop/.{airline}{round}"
@@ -247,7 +259,10 @@ fn carry_out(upload: Upload, airline: Str, round: Int) {
       file_details.make_hard_link(aside, path)
       io.remove(aside)
     }
+    :writes_by_link(count) =>
+      write_by_link(path, aside, flights_of(airline, round, count) + ["END"])
     :dies(count) => write_slowly(path, flights_of(airline, round, count))
+    :dies_by_link(count) => write_by_link(path, aside, flights_of(airline, round, count))
     :removes => io.remove(path)
     :renames_away => if io.exists(path) { io.rename(path, aside) }
   }
@@ -303,10 +318,10 @@ test "the report agrees with a model, as three airlines act at once" (rounds: Ro
       for at, upload in uploads {
         match upload {
           :nothing => {}
-          :writes(count) | :renames_in(count) | :links_in(count) => {
+          :writes(count) | :renames_in(count) | :links_in(count) | :writes_by_link(count) => {
             model[at] = Known { flights: flights_of(airlines[at], round, count) }
           }
-          :dies(_) => model[at].has_died = true
+          :dies(_) | :dies_by_link(_) => model[at].has_died = true
           :removes | :renames_away => model[at] = Known {}
         }
       }
