@@ -37,6 +37,11 @@ pub fn DropFolder.open(self) -> io.Folder {
   folder
 }
 
+// Returns none if the file is missing or can't be examined. A look says which.
+pub fn stat_of(folder: io.Folder, airline: Airline) -> system.Stat? {
+  folder.stat(file_name(airline)) catch _ { none }
+}
+
 pub type Finding = complete(Schedule) | missing | held_up(Holdup)
 
 // Why a file that's there can't be used.

@@ -26,6 +26,7 @@ claim never uses files except [
   drop_folder.read_at_rest,
   drop_folder.DropFolder.at,
   drop_folder.DropFolder.open,
+  drop_folder.stat_of,
   io.list,
   file_watch.watch_tree_filtered,
   file_watch.TreeWatch.next_skipping,

@@ -12,6 +12,7 @@ import ./event_log
 import ./limits { Limits }
 import ./outcome { are_breaches_on }
 import ./report
+import ./flight { Airline }
 
 // How often to check for the changes that Linux doesn't report.
 const patrol_time = 1s
@@ -21,6 +22,8 @@ type Watcher {
   limits: Limits,
   board: Board = Board.new(),
   agenda: Agenda = Agenda.new(),
+  // How each file was just before its last look.
+  stats: Map<Airline, system.Stat> = Map(),
 }
 
 // Checks what's in the folder now. Returns true if every file counts in full and no window is over
@@ -102,6 +105,23 @@ fn Watcher.note(edit self, change: unix.Change) {
   }
 }
 
+// Linux reports a write only under the name that was opened, which may be another link to the file.
+fn Watcher.note_unreported_changes(edit self, folder: io.Folder) {
+  for airline, stat in @stats {
+    if drop_folder.stat_of(folder, airline) != stat {
+      @agenda.look_later(airline, Clock.monotonic())
+    }
+  }
+}
+
+fn Watcher.remember_stat(edit self, folder: io.Folder, airline: Airline) {
+  if drop_folder.stat_of(folder, airline) is some(stat) {
+    @stats[airline] = stat
+  } else {
+    @stats.swap_remove(airline)
+  }
+}
+
 // Returns whether there's anything new to report.
 fn Watcher.look_at_due_files(edit self) -> Bool {
   claim identical(@limits, old @limits)
@@ -121,14 +141,15 @@ fn Watcher.look_at_due_files(edit self) -> Bool {
     }
   }
 
-  // The folder isn't kept open, because Linux wouldn't then report its removal. It's opened even if
-  // nothing is due, to find out whether it's still there.
+  // The folder isn't kept open, because Linux wouldn't then report its removal.
   folder = @folder.open()
+  @note_unreported_changes(folder)
   due = @agenda.take_due(Clock.monotonic())
   var has_news = false
   for at, airline in due {
     invariant every done in due[..at] { drop_folder.look(airline: done) returned _ }
 
+    @remember_stat(folder, airline)
     finding = drop_folder.look(folder, airline, @agenda.seems_open(airline))
     if @board.update(airline, finding) {
       event_log.log_finding(airline, finding)
