@@ -163,6 +163,24 @@ test "a file that's removed and put back at once is never reported as gone" with
   })
 }
 
+test "a stalled upload that's removed and put back at once is never reported as gone"
+    with scenarios {
+  with_watcher(process => {
+    on_host(() => {
+      writer = io.open_to_write("drop/BA.txt")
+      writer.resize(0)
+      wait(450ms)  // Its second look is due at 500 ms.
+      io.remove("drop/BA.txt")
+      writer.close()
+    })
+
+    wait(100ms)
+    write_file("drop/BA.txt", "09:00 ARR BA1\n")
+    expect settled_report(process)
+      == clear("BA 1\nBA.txt doesn't end with END, so its last complete version counts")
+  })
+}
+
 test "a file that can't be read is tried again until it can" with scenarios {
   with_watcher(process => {
     write_file("drop/LH.part", "09:00 ARR LH1\nEND\n")
