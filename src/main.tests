@@ -181,6 +181,45 @@ test "a stalled upload that's removed and put back at once is never reported as 
   })
 }
 
+// What's put in place of BA's file, after its name has been free for `gap_ms`, and how long it
+// stays.
+data Replacement { is_renamed_away: Bool, gap_ms: Gap, state: FileState, stay_ms: Stay }
+type Gap = Int where 0 <= it <= 220
+type Stay = Int where 0 <= it <= 600
+type FileState = complete | cut_short | still_open | unreadable
+type Replacements = List<Replacement> where it.size <= 6
+
+fn replace_file(step: Replacement) {
+  if step.is_renamed_away {
+    io.rename("drop/BA.txt", "drop/.old")
+  } else {
+    io.remove("drop/BA.txt")
+  }
+
+  wait(Duration.from_ms(step.gap_ms))
+  writer = io.open_to_write("drop/BA.txt")
+  writer.add(if step.state is :cut_short { "07:00 ARR BA1\n" } else { "07:00 ARR BA1\nEND\n" })
+  if step.state is :unreadable { file_details.chmod("drop/BA.txt", 0) }
+  if step.state is :still_open { wait(Duration.from_ms(step.stay_ms)) }
+  writer.close()
+  if step.state is not :still_open { wait(Duration.from_ms(step.stay_ms)) }
+}
+
+test "flights are withdrawn just if their file stays away, whatever came before" (
+  steps: Replacements,
+) with scenarios {
+  with_watcher(process => {
+    on_host(() => {
+      for step in steps { replace_file(step) }
+      io.remove("drop/BA.txt")
+    })
+
+    wait(220ms)
+    expect all_reports(process.stdout()).all(each => each.starts_with("Movements counted: BA 1\n"))
+    expect settled_report(process) == clear("none")
+  })
+}
+
 test "a file that can't be read is tried again until it can" with scenarios {
   with_watcher(process => {
     write_file("drop/LH.part", "09:00 ARR LH1\nEND\n")
