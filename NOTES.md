@@ -22,7 +22,7 @@
 - A `--quarter` limit may equal its `--hour` limit, but one above it is refused. A limit may be 0.
 - Only windows that lie within the day are reported, so the last hour starts at 23:00 and the last quarter at 23:45.
 - A window that's over several limits has a line for each, and counts once in "Windows over a limit". Hours come before quarters.
-- A closed or renamed file is read at once. A removal takes effect after 250 ms, so that replacing a file doesn't give a report without it. An open or unreadable file is tried again that often.
+- A closed or renamed file is read at once. A removal takes effect once the name has been free for 250 ms, so that replacing a file doesn't give a report without it. An open or unreadable file is tried again that often.
 - A file that's rewritten through another hard link is found within about a second, by its size or time.
 - Every complete file gets a recheck, even if it's unchanged. Files that land together may share one, and one file may get two.
 - Symbolic links, pipes and subfolders are never read. A name that begins with a dot is ignored without a warning.

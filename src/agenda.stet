@@ -10,6 +10,8 @@ pub type Agenda {
   due_at: Map<Airline, MonotonicTime> = Map(),
   // The files that have been written to, and not closed since.
   unclosed: Set<Airline> = Set(),
+  // When each file that seems to have gone was removed, or else was first found to be missing.
+  gone_since: Map<Airline, MonotonicTime> = Map(),
 }
 
 pub fn Agenda.new() -> Agenda { Agenda {} }
@@ -42,6 +44,12 @@ pub fn Agenda.note(edit self, airline: Airline, kind: ChangeKind, now: Monotonic
   }
 
   match kind {
+    :removed | :moved_away => @gone_since[airline] = now
+    :created | :moved_here => { @gone_since.swap_remove(airline) }
+    else => {}
+  }
+
+  match kind {
     :closed_after_write | :moved_here => {
       @unclosed.swap_remove(airline)
       @due_at[airline] = now
@@ -64,11 +72,35 @@ pub fn Agenda.look_later(edit self, airline: Airline, now: MonotonicTime) {
   if not @due_at.has(airline) { @due_at[airline] = now + settle_time }
 }
 
-// Makes these files due now. It forgets which were open, since their closes may have been missed.
+// Returns whether to act on what a look has just found. A look that was due for another reason may
+// find a file missing while it's being replaced, and then it's looked at again.
+pub fn Agenda.has_settled(
+  edit self,
+  airline: Airline,
+  is_missing: Bool,
+  now: MonotonicTime,
+) -> Bool {
+  claim result
+    == (not is_missing or ((old @gone_since).get(airline) is some(since) and now - since >= 250ms))
+  claim result or @is_due_by(airline, ((old @gone_since).get(airline) else now) + 250ms)
+  claim every other: Airline {
+    if result or other != airline { @due_at.get(other) == (old @due_at).get(other) }
+  }
+
+  since = @gone_since.swap_remove(airline) else now
+  if not is_missing or now - since >= settle_time { return true }
+
+  @gone_since[airline] = since
+  @due_at[airline] = since + settle_time
+  false
+}
+
+// Makes these files due now. It forgets which were open or gone, since that may have changed.
 pub fn Agenda.start_over(edit self, airlines: [Airline], now: MonotonicTime) {
   claim every airline in airlines { @is_due_by(airline, now) }
 
   @unclosed.clear()
+  @gone_since.clear()
   for airline in airlines { @due_at[airline] = now }
 }
 

@@ -34,3 +34,14 @@ test "after changes were lost, no file waits for a close that may never be repor
   agenda.start_over(["BA", "LH"], now)
   expect not agenda.seems_open("BA") and agenda.take_due(now) == ["BA", "LH"]
 }
+
+test "a missing file has settled once its name has been free for the whole time" {
+  now = Clock.monotonic()
+  var agenda = Agenda.new()
+  expect not agenda.has_settled("BA", true, now)
+
+  agenda.note("BA", :created, now + 100ms)
+  agenda.note("BA", each(:removed, :moved_away), now + 200ms)
+  expect agenda.take_due(now + 250ms) == ["BA"] and not agenda.has_settled("BA", true, now + 250ms)
+  expect agenda.next_due() == now + 450ms and agenda.has_settled("BA", true, now + 450ms)
+}

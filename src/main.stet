@@ -5,7 +5,7 @@ import logging
 import ./board { Board }
 import ./drop_folder
 import ./limits { Capacity, Limits }
-import ./outcome { are_breaches_on }
+import ./outcome { are_breaches_on, is_latest }
 import ./report
 import ./watcher
 
@@ -39,14 +39,6 @@ claim before Board.update(_, airline, finding) {
 // The board starts empty, and is only ever what the latest update left.
 claim before Board.update(board, _, _) { is_latest(board) }
 claim before report.render(_, board, _) { is_latest(board) }
-
-spec fn is_latest(shown: Board) -> Bool {
-  if Board.update called {
-    last Board.update(left, _, _) returned _ and identical(left, shown)
-  } else {
-    shown.schedules.size == 0 and shown.holdups.size == 0
-  }
-}
 
 // Watches the schedules in FOLDER, and reports every sixty or fifteen minutes that's over a limit.
 data Options {

@@ -14,6 +14,15 @@ pub spec fn are_breaches_on(found: [Breach], board: Board, limits: Limits) -> Bo
   }
 }
 
+// Whether a board is what the latest update left, or is empty if there has been none.
+pub spec fn is_latest(shown: Board) -> Bool {
+  if Board.update called {
+    last Board.update(left, _, _) returned _ and identical(left, shown)
+  } else {
+    shown.schedules.size == 0 and shown.holdups.size == 0
+  }
+}
+
 // The harm that must never happen: a report with no breach, though some of the flights that count
 // are too many for a run of minutes, whichever airlines they belong to and wherever it starts.
 pub proof fn a_clean_report_is_within_limits(

@@ -10,7 +10,7 @@ import ./breaches
 import ./drop_folder { DropFolder }
 import ./event_log
 import ./limits { Limits }
-import ./outcome { are_breaches_on }
+import ./outcome { are_breaches_on, is_latest }
 import ./report
 import ./flight { Airline }
 
@@ -55,6 +55,8 @@ pub fn watch(folder: Path, limits: Limits) {
   _ = watcher.first_check()
 
   while not tasks.is_canceled() {
+    invariant is_latest(watcher.board)
+
     batch = tasks.limit_waits(watcher.time_to_wait(), () => changes.next_skipping(is_subfolder))
     for change in batch else [] { watcher.note(change) }
     if watcher.look_at_due_files() { _ = watcher.recheck() }
@@ -65,6 +67,8 @@ fn is_subfolder(_path: [u8], is_folder: Bool) -> Bool { is_folder }
 
 // Returns true if no window is over a limit.
 fn Watcher.first_check(edit self) -> Bool {
+  claim follows_from(@board, old @board)
+
   @start_over()
   _ = @look_at_due_files()
   @recheck()
@@ -130,9 +134,17 @@ fn Watcher.look_at_due_files(edit self) -> Bool {
     @board.schedules == old @board.schedules and @board.holdups == old @board.holdups
   }
 
-  // Every file that's due is looked at, and the board takes in each finding.
+  claim follows_from(@board, old @board)
+
+  // Every file that's due is looked at, and the board takes in each finding, unless the file has
+  // only just gone.
   claim after drop_folder.look(_, airline, _) returned found {
     Board.update(airline: airline, finding: found) returned _
+      or (found is :missing and Agenda.has_settled(airline: airline) returned false)
+  }
+
+  claim before Board.update(_, airline, found) {
+    if found is :missing { last Agenda.has_settled(_, airline, true, _) returned true }
   }
 
   claim if succeeds {
@@ -148,10 +160,12 @@ fn Watcher.look_at_due_files(edit self) -> Bool {
   var has_news = false
   for at, airline in due {
     invariant every done in due[..at] { drop_folder.look(airline: done) returned _ }
+    invariant follows_from(@board, old @board)
 
     @remember_stat(folder, airline)
     finding = drop_folder.look(folder, airline, @agenda.seems_open(airline))
-    if @board.update(airline, finding) {
+    has_settled = @agenda.has_settled(airline, finding is :missing, Clock.monotonic())
+    if has_settled and @board.update(airline, finding) {
       event_log.log_finding(airline, finding)
       has_news = true
     }
@@ -163,6 +177,15 @@ fn Watcher.look_at_due_files(edit self) -> Bool {
   }
 
   has_news
+}
+
+// Whether a board is what the latest update left, or is still the first if there has been none.
+spec fn follows_from(board: Board, first: Board) -> Bool {
+  if Board.update called {
+    last Board.update(left, _, _) returned _ and identical(left, board)
+  } else {
+    identical(board, first)
+  }
 }
 
 // Returns true if no window is over a limit.

@@ -23,6 +23,11 @@ test "after changes were lost, it finds every file that came, changed or went" {
   io.save("drop/BA.txt", "07:00 ARR BA1\nEND")
   io.save("drop/LH.txt", "08:00 ARR LH1\nEND")
   watcher.note(unix.Change { id: -1, kind: :events_lost })
+  expect watcher.look_at_due_files()
+  expect watcher.board.schedules.keys().sorted() == ["BA", "KL", "LH"]
+
+  // The missing ones may have gone only just now.
+  _ = tasks.sleep(250ms)
   expect watcher.look_at_due_files() and watcher.board.holdups.is_empty()
   expect watcher.board.schedules.keys().sorted() == ["BA", "LH"]
   expect watcher.board.day().movements.map(each => "{each.flight}") == ["BA1", "LH1"]
