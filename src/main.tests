@@ -125,6 +125,29 @@ test "an upload that dies leaves the last version in force until a whole one lan
   })
 }
 
+test "an upload that a second one truncated and then abandoned isn't counted" with scenarios {
+  with_watcher(process => {
+    on_host(() => {
+      first = io.open_to_write("drop/BA.txt")
+      first.resize(0)
+      start = "# Morning\n07:00 ARR BA1\n07:01 ARR BA2\n# Eve"
+      first.write_at(0, start)
+
+      second = io.open_to_write("drop/BA.txt")
+      second.resize(0)
+      second.write_at(0, "# Mor")
+      second.close()
+
+      first.write_at(start.size, "ning\n19:00 DEP BA3\n21:00 DEP BA4\nEND\n")
+      first.close()
+    })
+
+    report = settled_report(process)
+    expect report.starts_with("Movements counted: BA 1\nBA.txt ")
+    expect report.contains(", so its last complete version counts")
+  })
+}
+
 test "a file that's overwritten in place isn't read until it's closed" with scenarios {
   is_another_users = each(false, true)
   with_watcher(process => {
