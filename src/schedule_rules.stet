@@ -111,15 +111,20 @@ proof fn lines_agree(raw: [List<u8>], lines: [Line], last: Int, airline: Airline
   }
 }
 
-// The harm that must never happen: an upload that died is taken for a whole schedule. Wherever a
-// file with no bad lines is cut, what's left is refused, or else still has all of its movements.
-pub proof fn a_cut_file_loses_no_flights(airline: Airline, contents: [u8], size: Int) {
-  require 0 <= size <= contents.size
+// The harm that must never happen: an upload that died is taken for a whole schedule. Whichever
+// bytes of a file with no bad lines were written, it's refused, or else has all of its movements.
+pub proof fn a_partial_file_loses_no_flights(airline: Airline, contents: [u8], written: [u8]) {
+  // It may be cut short, and a byte that nobody wrote reads as zero.
+  require written.size <= contents.size
+  require every at, byte in written { byte == contents[at] or byte == 0 }
   claim if parse(airline, contents) returns some(whole) {
-    if whole.bad_lines.is_empty() and parse(airline, contents[..size]) returns some(part) {
+    if whole.bad_lines.is_empty() and parse(airline, written) returns some(part) {
       every each: Movement { part.movements.has(each) == whole.movements.has(each) }
     }
   }
 
-  cut_keeps_good_lines(airline, contents, size)
+  if not written.has(0) {
+    prove written == contents[..written.size]
+    cut_keeps_good_lines(airline, contents, written.size)
+  }
 }
