@@ -2,7 +2,7 @@
 import io
 import system
 import ./flight { Airline }
-import ./schedule { Schedule, ends_with_end, is_read_from }
+import ./schedule { Schedule, ends_with_end, is_read_from, looks_whole }
 
 const extension = ".txt"
 
@@ -45,7 +45,7 @@ pub fn stat_of(folder: io.Folder, airline: Airline) -> system.Stat? {
 pub type Finding = complete(Schedule) | missing | held_up(Holdup)
 
 // Why a file that's there can't be used.
-pub type Holdup = being_written | no_end | unreadable(system.FsError)
+pub type Holdup = being_written | no_end | has_gap(line: Int) | unreadable(system.FsError)
 
 // Linux won't say whether another user's file is open for writing. `seems_open` is what to assume
 // then.
@@ -54,12 +54,13 @@ pub fn look(folder: io.Folder, airline: Airline, seems_open: Bool) -> Finding {
   claim read_at_rest.calls.size == 1
   claim before read_at_rest(_, name, guess) { name == "{airline}.txt" and guess == seems_open }
 
-  // It gives a schedule just if the file was read at rest, and ends with END.
+  // It gives a schedule just if the file was read at rest, ends with END and has no gap.
   claim match result {
     :complete(found) => any read_at_rest(_, _, _) returned contents {
-      ends_with_end(contents) and is_read_from(found, contents)
+      looks_whole(contents) and is_read_from(found, contents)
     }
     :held_up(:no_end) => any read_at_rest(_, _, _) returned contents { not ends_with_end(contents) }
+    :held_up(:has_gap(_)) => any read_at_rest(_, _, _) returned contents { contents.has(0) }
     :missing => read_at_rest failed io.Error { reason: :missing, .. }
     :held_up(:being_written) => read_at_rest failed io.Error { reason: :changed, .. }
     :held_up(:unreadable(reason)) => reason is not :missing | :changed
@@ -74,7 +75,9 @@ pub fn look(folder: io.Folder, airline: Airline, seems_open: Bool) -> Finding {
     }
   }
 
-  :complete(schedule.parse(airline, contents) else return :held_up(:no_end))
+  if schedule.parse(airline, contents) is some(found) { return :complete(found) }
+  gap = contents.find(0) else return :held_up(:no_end)
+  :held_up(:has_gap(contents[..gap].count(byte => byte == '\n') + 1))
 }
 
 // Fails with :changed if a writer has the file open, or touches it during the read.

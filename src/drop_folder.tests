@@ -37,6 +37,11 @@ test "a file whose writer died isn't used" {
   expect look_at("BA") is :held_up(:no_end)
 }
 
+test "a file with a gap is held up, with the line where that begins" {
+  Fs.files["drop/BA.txt"] = concat(["07:00 ARR BA1\n\n07:", [0, 0], "\n", [0], each("", "\nEND\n")])
+  expect look_at("BA") is :held_up(:has_gap(3))
+}
+
 test "a link, a folder or a forbidden file is unreadable, and not missing" {
   file_details.make_symlink("BA.txt", "drop/LH.txt")
   io.make_folders("drop/AF.txt")

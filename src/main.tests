@@ -142,9 +142,8 @@ test "an upload that a second one truncated and then abandoned isn't counted" wi
       first.close()
     })
 
-    report = settled_report(process)
-    expect report.starts_with("Movements counted: BA 1\nBA.txt ")
-    expect report.contains(", so its last complete version counts")
+    expect settled_report(process)
+      == clear("BA 1\nBA.txt has a NUL byte in line 1, so its last complete version counts")
   })
 }
 

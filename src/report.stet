@@ -104,6 +104,7 @@ pub fn describe(holdup: Holdup) -> LogLine {
   match holdup {
     :being_written => "is still being written"
     :no_end => "doesn't end with END"
+    :has_gap(line) => "has a NUL byte in line {line}"
     :unreadable(reason) => "can't be read ({reason})"
   }
 }

@@ -44,10 +44,13 @@ pub spec fn has_no_repeats(movements: [Movement]) -> Bool {
 type Line = blank | end | movement(Movement) | bad(Problem)
 
 // Returns none unless the file ends with END. A writer that dies closes its file just as one that
-// finishes does, so only the contents can show that it's whole.
+// finishes does, so only the contents can show that it's whole. It's also none if the file has a
+// NUL byte, which is how a stretch that nobody wrote reads.
 pub fn parse(airline: Airline, contents: [u8]) -> Schedule? {
-  claim (result is not none) == ends_with_end(contents)
+  claim (result is not none) == looks_whole(contents)
   claim if result is some(parsed) { parsed.airline == airline and is_read_from(parsed, contents) }
+
+  if contents.has(0) { return none }
 
   unmarked = contents.strip_prefix("\u{feff}") else contents
   lines = unmarked.split('\n').map(parse_line)

@@ -54,7 +54,13 @@ test "a file that goes on after END is refused" {
 test "damage to a file never loses a line silently" (position: u8, byte: u8) {
   var body = copy "06:00 ARR BA1\n07:00 DEP BA22\n23:59 ARR BA3A".bytes
   body[Int(position) % body.size] = byte
-  schedule = parsed(concat([body, "\nEND"]))
+  contents = concat([body, "\nEND"])
+  if byte == 0 {
+    expect parse("BA", contents) is none
+    return
+  }
+
+  schedule = parsed(contents)
   meant = body.split('\n').filter(line => line.trim().first() is some(first) and first != '#')
   expect schedule.movements.size + schedule.bad_lines.size == meant.size
 }

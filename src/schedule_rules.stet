@@ -1,6 +1,8 @@
 // What a schedule file's bytes mean, stated plainly for the claims. None of this runs.
 part of schedule
 
+pub spec fn looks_whole(contents: [u8]) -> Bool { ends_with_end(contents) and not contents.has(0) }
+
 pub spec fn ends_with_end(contents: [u8]) -> Bool {
   lines = lines_of(contents)
   any at in 0..lines.size { is_last_end(lines, at) }
