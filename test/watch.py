@@ -123,6 +123,15 @@ def a_pipe_is_never_opened(schedules):
     wait_for_report(schedules)
 
 
+def a_huge_file_is_held_up(schedules):
+    with open("drop/.upload", "wb") as file:
+        file.truncate(1 << 40)  # It's sparse, so it takes no room.
+    os.rename("drop/.upload", "drop/SK.txt")
+    wait_for_report(schedules, ["SK.txt can't be read (it's too large), so it isn't counted"])
+    os.remove("drop/SK.txt")
+    wait_for_report(schedules)
+
+
 def changes_are_lost(watcher, schedules):
     """Overflows the kernel's queue of changes, so that the last ones are never reported."""
     with open("/proc/sys/fs/inotify/max_queued_events") as file:
@@ -162,6 +171,7 @@ def main():
         a_writer_stalls_and_dies(schedules)
         a_file_is_linked_into_place(schedules)
         a_pipe_is_never_opened(schedules)
+        a_huge_file_is_held_up(schedules)
         changes_are_lost(watcher, schedules)
         shutil.rmtree("drop")
         assert watcher.wait(30) == 2
