@@ -86,6 +86,9 @@ fn read_at_rest(folder: io.Folder, name: Str, seems_open: Bool) -> List<u8> {
   claim io.Folder.read.calls.size <= 1
   claim if succeeds { io.Folder.read(path: name) returned result }
 
+  // However large an airline's file is, no more than 1 MiB of it is ever held.
+  claim before io.Folder.read(_, _, max_bytes) { max_bytes <= 1024 * 1024 }
+
   // The file is examined and has no writer, both before that read and after it.
   claim before io.Folder.read(_, wanted, _) {
     io.Folder.stat(path: wanted) returned some(_) and last has_writer(name: wanted) returned false
