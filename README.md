@@ -28,6 +28,7 @@ Standard error gets a log in JSON lines, with each file, bad line, recheck and b
 
 - A file is named for its airline's IATA or ICAO code, in capitals: `BA.txt`, `U2.txt`, `RYR.txt`. Any other name is ignored, with a warning in the log. Removing a file withdraws its movements.
 - Each line is `HH:MM`, `ARR` or `DEP`, and one of that airline's flights, in any order of time. Blank lines and lines that begin with `#` are allowed.
+- A file can be up to 1 MiB, which is room for over 50,000 movements. A larger one can't be read.
 - The last line is `END`. While a file lacks it, is open for writing or can't be read, the airline's last complete version counts, and the report says so. The same goes for a file with a NUL byte, which is what a gap in an upload looks like. So save it as ASCII or UTF-8, and not as UTF-16.
 
 Upload under another name and rename, or truncate the file and write it, as `cp` does. Don't overwrite it without truncating, as `rsync --inplace` does: the old `END` stays, so a writer that dies leaves a mixture that looks whole. If the file is another user's, Linux won't say whether it's open, and such a mixture can also be read in mid-write.

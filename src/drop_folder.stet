@@ -6,6 +6,10 @@ import ./schedule { Schedule, ends_with_end, is_read_from, looks_whole }
 
 const extension = ".txt"
 
+// That's room for over 50,000 movements. Without a limit, one wrong upload could use up the memory
+// and stop the checks for every airline.
+const max_file_bytes = 1024 * 1024
+
 pub fn file_name(airline: Airline) -> Text { "{airline}{extension}" }
 
 // An airline's file has just one name, so a copy or a temporary file never counts as well.
@@ -107,7 +111,7 @@ fn read_at_rest(folder: io.Folder, name: Str, seems_open: Bool) -> List<u8> {
 
   before = folder.stat(name) else fail folder.error(name, :missing)
   if has_writer(folder, name, seems_open) { fail folder.error(name, :changed) }
-  contents = folder.read(name)
+  contents = folder.read(name, max_file_bytes)
   if has_writer(folder, name, seems_open) or folder.stat(name) != before {
     fail folder.error(name, :changed)
   }

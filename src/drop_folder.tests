@@ -42,6 +42,13 @@ test "a file with a gap is held up, with the line where that begins" {
   expect look_at("BA") is :held_up(:has_gap(3))
 }
 
+test "a file of 1 MiB is read, and a larger one is held up" {
+  Fs.files["drop/BA.txt"] = concat([" ".repeat(1024 * 1024 - 3), "END"])
+  expect look_at("BA") is :complete(_)
+  Fs.files["drop/BA.txt"].push('\n')
+  expect look_at("BA") is :held_up(:unreadable(:too_large))
+}
+
 test "a link, a folder or a forbidden file is unreadable, and not missing" {
   file_details.make_symlink("BA.txt", "drop/LH.txt")
   io.make_folders("drop/AF.txt")

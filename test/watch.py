@@ -160,6 +160,14 @@ def a_day_far_beyond_any_airport():
     assert outcome.returncode == 1 and reports() == [expected_report(schedules)]
 
 
+def the_largest_file():
+    os.mkdir("large")
+    write("large/BA.txt", contents(schedule("BA", 58_000, "largest")).ljust(1 << 20))
+    limits = ["--hour", "9000/9000/9000", "--quarter", "9000/9000/9000"]
+    outcome = subprocess.run([COMMAND[0], "large", *limits, "--once"], capture_output=True)
+    assert outcome.returncode == 0 and b"Movements counted: BA 58000\n" in outcome.stdout
+
+
 def main():
     os.mkdir("drop")
     with open("reports", "w") as out, open("log", "w") as log:
@@ -178,6 +186,7 @@ def main():
     finally:
         watcher.kill()
     a_day_far_beyond_any_airport()
+    the_largest_file()
 
 
 main()
