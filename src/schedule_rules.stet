@@ -125,8 +125,5 @@ pub proof fn a_partial_file_loses_no_flights(airline: Airline, contents: [u8], w
     }
   }
 
-  if not written.has(0) {
-    prove written == contents[..written.size]
-    cut_keeps_good_lines(airline, contents, written.size)
-  }
+  if not written.has(0) { cut_keeps_good_lines(airline, contents, written.size) }
 }
