@@ -5,6 +5,11 @@
 - **Is the folder one day's schedule?** SPEC.md says "across the day", so it's taken to be. Times have no date, and 23:50 and 00:10 never share a window. An airport that's busy at midnight would need dates.
 - **Do the limits change during the day?** They're taken not to: one set for every sixty minutes, and one for every fifteen.
 - **Does one bad line void its file?** It's taken not to. The other lines count, and every report lists the bad line until it's mended.
+- **Is 1 MiB enough for a file?** SPEC.md sets no limit, but without one a single wrong upload could stop the watcher for everyone.
+- **How long should another user's file wait for its close?** For ever, at present. If its time or size is set by name after the upload, as `touch -c -m` does, Linux reports a write and no close. It's then shown as being written, and its older version counts, until it's uploaded again or the watcher restarts. Giving up after a quiet minute would cure that, but would read a stalled overwrite as whole.
+- **Might an airline send files under both of its codes?** BA.txt and BAW.txt are taken to be two airlines, so a flight that's in both is counted twice. Preventing that needs a list of which codes go together.
+- **Should a misnamed file be in the report?** `ba.txt` and `BA.TXT` only get a warning in the log, as an upload's temporary name does. So the report can be clean, and `--once` exit with 0, without that airline's flights.
+- **Does any airline end lines with a bare carriage return?** It's taken that none does. Such a file is held up for lacking `END`. But in one that mixes line ends, a comment hides every flight up to the next line feed, with no warning.
 
 ## Rules that must always hold
 1. A window is reported if and only if its arrivals, departures or total exceed its limit. That goes for every sixty minutes and every fifteen, whichever minute they start at.
@@ -18,7 +23,7 @@
 - Flights in the same minute are ordered by airline code, then flight number and its letter, then arrival before departure. That decides which of them is beyond a limit.
 - A flight may arrive once and depart once. If a file repeats one, even at another time, the first line counts and the later one is a bad line.
 - Only a line feed ends a line, and a carriage return counts as a space. A byte order mark is ignored, and a comment needn't be UTF-8.
-- Leading zeros don't make another flight: BA012 is BA12, and is reported so. An airline's IATA and ICAO codes count as two airlines.
+- Leading zeros don't make another flight: BA012 is BA12, and is reported so.
 - A `--quarter` limit may equal its `--hour` limit, but one above it is refused. A limit may be 0.
 - Only windows that lie within the day are reported, so the last hour starts at 23:00 and the last quarter at 23:45.
 - A window that's over several limits has a line for each, and counts once in "Windows over a limit". Hours come before quarters.

@@ -31,7 +31,7 @@ Standard error gets a log in JSON lines, with each file, bad line, recheck and b
 - A file can be up to 1 MiB, which is room for over 50,000 movements. A larger one can't be read.
 - The last line is `END`. While a file lacks it, is open for writing or can't be read, the airline's last complete version counts, and the report says so. The same goes for a file with a NUL byte, which is what a gap in an upload looks like. So save it as ASCII or UTF-8, and not as UTF-16.
 
-Upload under another name and rename, or truncate the file and write it, as `cp` does. Don't overwrite it without truncating, as `rsync --inplace` does: the old `END` stays, so a writer that dies leaves a mixture that looks whole. If the file is another user's, Linux won't say whether it's open, and such a mixture can also be read in mid-write.
+Upload under another name and rename, or truncate the file and write it, as `cp` does. Don't overwrite it without truncating, as `rsync --inplace` does: the old `END` stays, so a writer that dies leaves a mixture that looks whole. If the file is another user's and the watcher isn't root, Linux won't say whether it's open. Such a mixture can then also be read in mid-write, and `touch -c -m` on a finished file holds it up until it's uploaded again.
 
 Run the watcher on the machine whose disk holds the folder, since Linux doesn't report other machines' changes to a network mount.
 
@@ -39,10 +39,10 @@ Run the watcher on the machine whose disk holds the folder, since Linux doesn't 
 
 For any files and any limits:
 
-- **Reading.** A file is used only if it had no writer just before its read and just after it, and had the same size, time and identity at both. Nothing else reads a file's bytes.
+- **Reading.** A file is used only if it had no writer just before its read and just after it, and had the same size, time and identity at both. Nothing else reads a file's bytes, and no read takes more than 1 MiB.
 - **Whole files.** Such a file gives a schedule if and only if its last line, apart from blank lines and comments, is `END`, and it has no NUL byte. If a file with no bad lines is cut short or has gaps anywhere, what's left is refused, or still has all of its flights.
 - **Lines.** A line counts, as the movement that it spells, if and only if it's well formed, is that airline's and doesn't repeat an earlier line's flight and direction. Every other line is listed as bad under its own number, except for blank lines, comments and the closing `END`. No good line is listed.
-- **Replacing.** A complete file replaces all of its airline's movements and no other's, a missing one withdraws them, and one that's held up changes none. Nothing else changes what counts. No flight's arrival or departure is counted twice.
+- **Replacing.** A complete file replaces all of its airline's movements and no other's, one that stays missing withdraws them, and one that's held up changes none. Nothing else changes what counts. No flight's arrival or departure is counted twice.
 - **Windows.** A window's arrivals, departures or total are a breach if and only if they exceed their limit. Each breach comes once, hours before quarters and then in order of time. If there's none, no sixty or fifteen minutes anywhere hold too many of the flights that count.
 - **Flights.** A breach's flights are exactly those beyond the limit, in order of scheduled time and then of flight.
 - **Reports.** Each printed report has just those breaches, for the schedules that count at that moment and the limits that were given, and the number of windows that they're in. It has a line for each bad line and each file that's held up. The watcher prints one before it waits again, whenever a look at a file has changed anything.
@@ -50,7 +50,7 @@ For any files and any limits:
 
 The proofs stop at what Linux says about a file. For another user's file, "no writer" is a guess from the changes that the watcher has seen. They can't tell a whole file from a mixture that ends with an old `END`, or from a file that's cut just after a bad line's `END`.
 
-They begin once a file is due for a look. The list of due files is proved to take in each change that it's told of, and to forget none, and each file that's taken from it is looked at. Listing the folder, passing its changes on and waking up in time are only tested.
+They begin once a file is due for a look. The list of due files is proved to take in each change that it's told of, and to forget none, and each file that's taken from it is looked at. Listing the folder, passing its changes on, waking up in time and timing a removal are only tested. So is noticing what Linux doesn't report: a write through another hard link, or a path that leads to another folder.
 
 A few indexes and lookups are checked at run time, where only a bug could make them fail. It isn't proved that the program never panics or runs out of memory.
 
