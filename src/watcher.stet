@@ -9,10 +9,10 @@ import ./board { Board }
 import ./breaches
 import ./drop_folder { DropFolder }
 import ./event_log
+import ./flight { Airline }
 import ./limits { Limits }
 import ./outcome { are_breaches_on, is_latest }
 import ./report
-import ./flight { Airline }
 
 // How often to check for the changes that Linux doesn't report.
 const patrol_time = 1s
