@@ -1,13 +1,6 @@
 # Notes
 
 ## Open questions
-- **What does a schedule file look like?** SPEC.md gives no format, so README.md defines a small one. Its last line is `END`, because nothing else tells a whole file from an upload that died halfway. That doesn't protect a file that's overwritten without being truncated, which README.md tells airlines not to do. Nor does it protect a file with a stray line that begins with `END`, if its upload dies just there. Would they supply a checksum?
-- **Is the folder one day's schedule?** SPEC.md says "across the day", so it's taken to be. Times have no date, and 23:50 and 00:10 never share a window. An airport that's busy at midnight would need dates.
-- **Do the limits change during the day?** They're taken not to: one set for every sixty minutes, and one for every fifteen.
-- **Does one bad line void its file?** It's taken not to. The other lines count, and every report lists the bad line until it's mended.
-- **Is 1 MiB enough for a file?** SPEC.md sets no limit, but without one a single wrong upload could stop the watcher for everyone.
-- **How long should another user's file wait for its close?** For ever, at present. If its time or size is set by name after the upload, as `touch -c -m` does, Linux reports a write and no close. It's then shown as being written, and its older version counts, until it's uploaded again or the watcher restarts. Giving up after a quiet minute would cure that, but would read a stalled overwrite as whole.
-- **Might an airline send files under both of its codes?** BA.txt and BAW.txt are taken to be two airlines, so a flight that's in both is counted twice. Preventing that needs a list of which codes go together.
 - **Should a misnamed file be in the report?** `ba.txt` and `BA.TXT` only get a warning in the log, as an upload's temporary name does. So the report can be clean, and `--once` exit with 0, without that airline's flights.
 - **Does any airline end lines with a bare carriage return?** It's taken that none does. Such a file is held up for lacking `END`. But in one that mixes line ends, a comment hides every flight up to the next line feed, with no warning.
 

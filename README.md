@@ -35,6 +35,14 @@ Upload under another name and rename, or truncate the file and write it, as `cp`
 
 Run the watcher on the machine whose disk holds the folder, since Linux doesn't report other machines' changes to a network mount.
 
+## Limits
+
+- The folder is one day. No window crosses midnight, so 23:50 and 00:10 never share one, and one set of limits holds all day.
+- A file has `END` and no checksum. So a mixture that ends with an old `END` passes for whole, and so does an upload that dies just after a stray `END`.
+- A bad line doesn't void its file. The other lines count, and every report lists the bad one until it's mended.
+- Another user's file waits for its close for as long as it takes, and the report shows it as still being written.
+- Two codes are two airlines, so an airline must send under just one. A flight that's in both `BA.txt` and `BAW.txt` counts twice.
+
 ## What's proved
 
 For any files and any limits:
