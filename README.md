@@ -22,7 +22,7 @@ Watches a folder where airlines drop their schedules for a day. Whenever a compl
 
 A window starts at every minute, so each fifteen minutes is checked against its own limit and as part of every hour that encloses it. A window's earliest flights use up its limit, and the rest are beyond it.
 
-Standard error gets a log in JSON lines, with each file, bad line, recheck and breach. With `--once` it prints one report, and exits with 0 if all is well, or with 1 for a breach, a bad line or a schedule that it couldn't use. It exits with 2 for a wrong option, or if it can't read the folder or write its report. It also does so if the folder is moved, or its path comes to lead to another one, so restart it when you point a link at the next day's folder.
+Standard error gets a log in JSON lines, with each file, bad line, recheck and breach. With `--once` it prints one report, without the `Recheck at` line, so that the same folder gives the same report. The log has the time. It then exits with 0 if all is well, or with 1 for a breach, a bad line or a schedule that it couldn't use. It exits with 2 for a wrong option, or if it can't read the folder or write its report. It also does so if the folder is moved, or its path comes to lead to another one, so restart it when you point a link at the next day's folder.
 
 ## Schedule files
 
@@ -54,7 +54,7 @@ For any files and any limits:
 - **Windows.** A window's arrivals, departures or total are a breach if and only if they exceed their limit. Each breach comes once, hours before quarters and then in order of time. If there's none, no sixty or fifteen minutes anywhere hold too many of the flights that count.
 - **Flights.** A breach's flights are exactly those beyond the limit, in order of scheduled time and then of flight.
 - **Reports.** Each printed report has just those breaches, for the schedules that count at that moment and the limits that were given, and the number of windows that they're in. It has a line for each bad line and each file that's held up. The watcher prints one before it waits again, whenever a look at a file has changed anything.
-- **Exit status.** `--once` prints one report, and exits with 0 if that has no breach, bad line or held-up file, and otherwise with 1. If it fails on the way, it exits with 2.
+- **Exit status.** `--once` prints one report, with no time in it, and exits with 0 if that has no breach, bad line or held-up file, and otherwise with 1. If it fails on the way, it exits with 2.
 
 The proofs stop at what Linux says about a file. For another user's file, "no writer" is a guess from the changes that the watcher has seen. They can't tell a whole file from a mixture that ends with an old `END`, or from a file that's cut just after a bad line's `END`.
 

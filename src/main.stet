@@ -61,10 +61,12 @@ fn is_no_looser(quarter: Capacity, hour: Capacity) -> Bool {
 }
 
 fn run(options: Options) -> u8 {
-  // With --once, it prints one true report, and gives 0 just if that has nothing wrong in it.
+  // With --once, it prints one true report with no time, and gives 0 just if that has nothing wrong
+  // in it.
   claim if succeeds and options.once {
-    any report.render(_, board, found) returned text {
-      are_breaches_on(found, board, Limits { hour: options.hour, quarter: options.quarter })
+    any report.render(time, board, found) returned text {
+      time is none
+        and are_breaches_on(found, board, Limits { hour: options.hour, quarter: options.quarter })
         and io.printed() == text.bytes
         and result == if found.is_empty() and board.is_whole() { 0 } else { 1 }
     }

@@ -13,7 +13,7 @@ fn with_files(files: [(Str, [u8])], scene: fn()) {
   scenarios.run(main, autostart: false, files: files, scene)
 }
 
-// Returns the reports, without their times.
+// Returns a running watcher's reports, without their times.
 fn all_reports(stdout: Str) -> List<Text> {
   stdout.split_text("Recheck at ").list()[1..].map(report => report.trim().lines()[1..].join("\n"))
 }
@@ -24,7 +24,7 @@ test "a day that's within its limits exits with 0" with scenarios {
   with_files([("drop/BA.txt", "07:00 ARR BA1\n07:00 DEP BA2\nEND\n")], () => {
     outcome = run_command("{arguments} --once")
     expect outcome.exit_code == 0
-    expect last_report(outcome.stdout) == "Movements counted: BA 2\nWindows over a limit: 0"
+    expect outcome.stdout == "Movements counted: BA 2\nWindows over a limit: 0\n\n"
   })
 }
 
@@ -34,12 +34,32 @@ test "two airlines that each fit are over a limit together" with scenarios {
     () => {
       outcome = run_command("{arguments} --once")
       expect outcome.exit_code == 1
-      expect last_report(outcome.stdout) == """
+      expect outcome.stdout == """
         Movements counted: BA 1, LH 1
         60 min 07:00-07:59 arrivals 2, limit 1, beyond it: 07:59 ARR BA1
-        Windows over a limit: 1
+        Windows over a limit: 1\n\n
         """
     },
+  )
+}
+
+// Checks all that --once prints for a folder, and its exit code. The lines are those of its report.
+fn expect_once(files: [(Str, [u8])], exit_code: Int, lines: [Str]) {
+  with_files(files, () => {
+    outcome = run_command("drop --hour 1/2/3 --quarter 1/1/2 --once")
+    expect outcome.stdout == "{lines.join("\n")}\n\n" and outcome.exit_code == exit_code
+  })
+}
+
+test "a half-written file is reported, and its flights don't count" with scenarios {
+  expect_once(
+    [("drop/BA.txt", "07:00 ARR BA1\n07:05 ARR B"), ("drop/LH.txt", "07:05 ARR LH1\nEND\n")],
+    1,
+    [
+      "Movements counted: LH 1",
+      "BA.txt doesn't end with END, so it isn't counted",
+      "Windows over a limit: 0",
+    ],
   )
 }
 

@@ -8,19 +8,21 @@ import ./schedule { BadLine, Schedule }
 
 // Each report is complete in itself. It repeats every problem with a file that's still there, so
 // that nobody takes a clean result to cover flights that weren't counted.
-pub fn render(now: Moment, board: Board, found: [Breach]) -> Text {
+pub fn render(time: Moment?, board: Board, found: [Breach]) -> Text {
   proved require is_in_order(found)
 
   // It has a line for each problem and each breach, in order, and counts each window once.
   claim result
-    == "Recheck at {now}\n{counted_line(board)}\n".bytes
+    == (if time is some(now) { "Recheck at {now}\n".bytes } else { "".bytes })
+      + "{counted_line(board)}\n".bytes
       + problem_lines(board).flat_map(line => line.bytes + ['\n'])
       + found.flat_map(breach => breach_text(breach) + ['\n'])
       + "Windows over a limit: ".bytes
       + decimal(windows_in(found))
       + "\n\n".bytes
 
-  var report = "Recheck at {now}\n{counted_line(board)}\n"
+  var report = if time is some(now) { "Recheck at {now}\n" } else { "" }
+  report.add("{counted_line(board)}\n")
   spec head = report
   problems = problem_lines(board)
   for at, line in problems {

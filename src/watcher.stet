@@ -27,18 +27,20 @@ type Watcher {
 }
 
 // Checks what's in the folder now. Returns true if every file counts in full and no window is over
-// a limit.
+// a limit. The report has no time, so that the same folder always gives the same one.
 pub fn check_once(folder: Path, limits: Limits) -> Bool {
   claim if succeeds {
-    any report.render(_, board, found) returned text {
-      are_breaches_on(found, board, limits)
+    any report.render(time, board, found) returned text {
+      time is none
+        and are_breaches_on(found, board, limits)
         and io.printed() == text.bytes
         and result == (found.is_empty() and board.is_whole())
     }
   }
 
   var watcher = Watcher { folder: DropFolder.at(folder), limits }
-  watcher.first_check() and not watcher.board.has_problems()
+  watcher.first_look()
+  watcher.recheck(none) and not watcher.board.has_problems()
 }
 
 // Checks what's in the folder now, and again whenever that changes.
@@ -52,26 +54,25 @@ pub fn watch(folder: Path, limits: Limits) {
 
   // The watch begins before the first listing, so that no file can land unseen between the two.
   var changes = file_watch.watch_tree_filtered(folder, [], is_subfolder)
-  _ = watcher.first_check()
+  watcher.first_look()
+  _ = watcher.recheck(Clock.now())
 
   while not tasks.is_canceled() {
     invariant is_latest(watcher.board)
 
     batch = tasks.limit_waits(watcher.time_to_wait(), () => changes.next_skipping(is_subfolder))
     for change in batch else [] { watcher.note(change) }
-    if watcher.look_at_due_files() { _ = watcher.recheck() }
+    if watcher.look_at_due_files() { _ = watcher.recheck(Clock.now()) }
   }
 }
 
 fn is_subfolder(_path: [u8], is_folder: Bool) -> Bool { is_folder }
 
-// Returns true if no window is over a limit.
-fn Watcher.first_check(edit self) -> Bool {
+fn Watcher.first_look(edit self) {
   claim follows_from(@board, old @board)
 
   @start_over()
   _ = @look_at_due_files()
-  @recheck()
 }
 
 // Makes every file due, including those that may have gone.
@@ -189,10 +190,11 @@ spec fn follows_from(board: Board, first: Board) -> Bool {
 }
 
 // Returns true if no window is over a limit.
-fn Watcher.recheck(self) -> Bool {
+fn Watcher.recheck(self, time: Moment?) -> Bool {
   claim if succeeds {
-    any report.render(_, board, found) returned text {
-      identical(board, @board)
+    any report.render(shown_time, board, found) returned text {
+      shown_time == time
+        and identical(board, @board)
         and are_breaches_on(found, board, @limits)
         and io.printed() == text.bytes
         and result == found.is_empty()
@@ -202,6 +204,6 @@ fn Watcher.recheck(self) -> Bool {
   day = @board.day()
   found = breaches.find(day, @limits)
   event_log.log_recheck(day.movements.size, found)
-  io.write_stdout(report.render(Clock.now(), @board, found))
+  io.write_stdout(report.render(time, @board, found))
   found.is_empty()
 }

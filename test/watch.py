@@ -53,7 +53,9 @@ def expected_report(schedules, problems=()):
 
 def reports():
     with open("reports") as file:
-        return [report.split("\n")[1:] for report in file.read().split("\n\n")[:-1]]
+        whole = [report.split("\n") for report in file.read().split("\n\n")[:-1]]
+    assert all(report[0].startswith("Recheck at ") for report in whole)
+    return [report[1:] for report in whole]
 
 
 def wait_for_report(schedules, problems=()):
@@ -155,9 +157,9 @@ def a_day_far_beyond_any_airport():
     schedules = {airline: schedule(airline, 3000, "large") for airline in AIRLINES}
     for airline, movements in schedules.items():
         write(f"drop/{airline}.txt", contents(movements))
-    with open("reports", "w") as out:
-        outcome = subprocess.run(COMMAND + ["--once"], stdout=out, stderr=subprocess.DEVNULL)
-    assert outcome.returncode == 1 and reports() == [expected_report(schedules)]
+    outcome = subprocess.run(COMMAND + ["--once"], stdout=subprocess.PIPE, stderr=subprocess.DEVNULL)
+    assert outcome.returncode == 1
+    assert outcome.stdout.decode() == "\n".join(expected_report(schedules)) + "\n\n"
 
 
 def the_largest_file():
