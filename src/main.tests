@@ -602,3 +602,28 @@ test "a breach's flights are all in the log, however many there are" with scenar
     expect run_command("{arguments} --once").stderr.contains("\"{lines[1..].join(", ")}\"")
   })
 }
+
+test "a comment that hides a flight behind a carriage return is a bad line" with scenarios {
+  expect_once([("drop/BA.txt", "07:00 ARR BA1\n# extra\r07:05 ARR BA2\nEND\n")], 1, [
+    "Movements counted: BA 1",
+    "BA.txt line 2 isn't counted: a carriage return hides the rest of the line",
+    "Windows over a limit: 0",
+  ])
+}
+
+test "a comment that hides a flight after END holds its file up" with scenarios {
+  expect_once([("drop/BA.txt", "07:00 ARR BA1\nEND\n# late\r07:05 ARR BA2\n")], 1, [
+    "Movements counted: none",
+    "BA.txt doesn't end with END, so it isn't counted",
+    "Windows over a limit: 0",
+  ])
+}
+
+test "a carriage return that hides nothing is only white space" with scenarios {
+  contents = "# winter\r\n07:00 ARR BA1\r\n# twice converted\r\r\n\r# line feed first\r \t\n"
+    + "09:00 ARR BA2\r\nEND\r\n# bye\r"
+  expect_once([("drop/BA.txt", contents)], 0, [
+    "Movements counted: BA 2",
+    "Windows over a limit: 0",
+  ])
+}
