@@ -64,3 +64,37 @@ test "damage to a file never loses a line silently" (position: u8, byte: u8) {
   meant = body.split('\n').filter(line => line.trim().first() is some(first) and first != '#')
   expect schedule.movements.size + schedule.bad_lines.size == meant.size
 }
+
+// A line as an editor shows it, and what ends it.
+type Row = flight | comment | spaces | end
+
+table LineEnd | text: Str {
+  lf          | "\n"
+  cr_lf       | "\r\n"
+  cr          | "\r"
+  lf_cr       | "\n\r"
+  cr_cr_lf    | "\r\r\n"
+}
+
+test "each flight that an editor shows is counted or reported, whatever ends the lines" (
+  rows: List<(Row, LineEnd)>,
+) {
+  var contents = "", flights = List<(Text, Int)>()
+  for at, (row, line_end) in rows {
+    text = match row {
+      :flight => "07:00 ARR BA{at}"
+      :comment => "# note"
+      :spaces => " \t"
+      :end => "END"
+    }
+
+    if row is :flight { flights.push((text, contents.count("\n") + 1)) }
+    contents.add("{text}{line_end.text}")
+  }
+
+  for schedule in [parse("BA", contents), parse("BA", "{contents}\nEND")].filter_map(each => each) {
+    for (flight, number) in flights {
+      expect shown(schedule).has(flight) or schedule.bad_lines.any(bad => bad.number == number)
+    }
+  }
+}

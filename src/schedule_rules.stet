@@ -29,8 +29,18 @@ pub spec fn lines_of(contents: [u8]) -> List<List<u8>> {
   }
 }
 
-// The only lines that may be passed over are those with just spaces, and comments.
-spec fn is_blank(line: [u8]) -> Bool { line.trim().size == 0 or line.trim()[0] == '#' }
+// The only lines that may be passed over are those with just spaces, and comments that hide
+// nothing.
+spec fn is_blank(line: [u8]) -> Bool {
+  line.trim().size == 0 or (line.trim()[0] == '#' and not goes_on_after_return(line.trim()))
+}
+
+// Whether anything but white space follows a carriage return, where an editor starts a new line.
+spec fn goes_on_after_return(text: [u8]) -> Bool {
+  any at in 0..text.size {
+    text[at] == '\r' and any later in at + 1..text.size { not text[later].is_space() }
+  }
+}
 
 spec fn is_end(line: [u8]) -> Bool { line.trim() == "END".bytes }
 
