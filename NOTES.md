@@ -2,7 +2,6 @@
 
 ## Open questions
 - **Should a misnamed file be in the report?** `ba.txt` and `BA.TXT` only get a warning in the log, as an upload's temporary name does. So the report can be clean, and `--once` exit with 0, without that airline's flights.
-- **Does any airline end lines with a bare carriage return?** It's taken that none does. Such a file is held up for lacking `END`. But in one that mixes line ends, a comment hides every flight up to the next line feed, with no warning.
 
 ## Rules that must always hold
 1. A window is reported if and only if its arrivals, departures or total exceed its limit. That goes for every sixty minutes and every fifteen, whichever minute they start at.
@@ -11,11 +10,12 @@
 4. No flight is counted twice.
 5. A partly written file never counts.
 6. A line that can't be parsed is reported with its number, and never skipped silently.
+7. No text that follows a carriage return in a comment is passed over silently.
 
 ## Other rules
 - Flights in the same minute are ordered by airline code, then flight number and its letter, then arrival before departure. That decides which of them is beyond a limit.
 - A flight may arrive once and depart once. If a file repeats one, even at another time, the first line counts and the later one is a bad line.
-- Only a line feed ends a line, and a carriage return counts as a space. A byte order mark is ignored, and a comment needn't be UTF-8.
+- Outside a comment, a carriage return counts as a space. A byte order mark is ignored, and a comment needn't be UTF-8.
 - Leading zeros don't make another flight: BA012 is BA12, and is reported so.
 - A `--quarter` limit may equal its `--hour` limit, but one above it is refused. A limit may be 0.
 - Only windows that lie within the day are reported, so the last hour starts at 23:00 and the last quarter at 23:45.

@@ -28,6 +28,7 @@ Standard error gets a log in JSON lines, with each file, bad line, recheck and b
 
 - A file is named for its airline's IATA or ICAO code, in capitals: `BA.txt`, `U2.txt`, `RYR.txt`. Any other name is ignored, with a warning in the log. Removing a file withdraws its movements.
 - Each line is `HH:MM`, `ARR` or `DEP`, and one of that airline's flights, in any order of time. Blank lines and lines that begin with `#` are allowed.
+- Only a line feed ends a line, or counts in its number. A comment with anything but white space after a carriage return is a bad line, since an editor shows that as a line of its own. After `END`, it holds the file up, as any bad line there does.
 - A file can be up to 1 MiB, which is room for over 50,000 movements. A larger one can't be read.
 - The last line is `END`. While a file lacks it, is open for writing or can't be read, the airline's last complete version counts, and the report says so. The same goes for a file with a NUL byte, which is what a gap in an upload looks like. So save it as ASCII or UTF-8, and not as UTF-16.
 
@@ -49,7 +50,7 @@ For any files and any limits:
 
 - **Reading.** A file is used only if it had no writer just before its read and just after it, and had the same size, time and identity at both. Nothing else reads a file's bytes, and no read takes more than 1 MiB.
 - **Whole files.** Such a file gives a schedule if and only if its last line, apart from blank lines and comments, is `END`, and it has no NUL byte. If a file with no bad lines is cut short or has gaps anywhere, what's left is refused, or still has all of its flights.
-- **Lines.** A line counts, as the movement that it spells, if and only if it's well formed, is that airline's and doesn't repeat an earlier line's flight and direction. Every other line is listed as bad under its own number, except for blank lines, comments and the closing `END`. No good line is listed.
+- **Lines.** A line counts, as the movement that it spells, if and only if it's well formed, is that airline's and doesn't repeat an earlier line's flight and direction. Every other line is listed as bad under its own number, except for blank lines, comments and the closing `END`. Here and above, a comment with anything but white space after a carriage return is a bad line, and not a comment. No good line is listed.
 - **Replacing.** A complete file replaces all of its airline's movements and no other's, one that stays missing withdraws them, and one that's held up changes none. Nothing else changes what counts. No flight's arrival or departure is counted twice.
 - **Windows.** A window's arrivals, departures or total are a breach if and only if they exceed their limit. Each breach comes once, hours before quarters and then in order of time. If there's none, no sixty or fifteen minutes anywhere hold too many of the flights that count.
 - **Flights.** A breach's flights are exactly those beyond the limit, in order of scheduled time and then of flight.

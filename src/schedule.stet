@@ -14,6 +14,7 @@ pub table Problem | message: LogLine {
   other_airline   | "the flight is another airline's"
   repeated        | "an earlier line has the same flight and direction"
   early_end       | "END has to be the last line"
+  hidden_text     | "a carriage return hides the rest of the line"
 }
 
 pub data BadLine { number: Int, problem: Problem }
@@ -40,7 +41,7 @@ pub spec fn has_no_repeats(movements: [Movement]) -> Bool {
   }
 }
 
-// A comment is a blank line too.
+// A comment that hides nothing is a blank line too.
 type Line = blank | end | movement(Movement) | bad(Problem)
 
 // Returns none unless the file ends with END. A writer that dies closes its file just as one that
@@ -141,7 +142,11 @@ fn parse_line(bytes: [u8]) -> Line {
   }
 
   trimmed = bytes.trim()
-  if trimmed.is_empty() or trimmed.starts_with("#") { return :blank }
+  if trimmed.is_empty() { return :blank }
+  if trimmed.starts_with("#") {
+    return if trimmed.has('\r') { :bad(:hidden_text) } else { :blank }
+  }
+
   if trimmed == "END" { return :end }
 
   text = trimmed.utf8() else return :bad(:not_utf8)

@@ -26,6 +26,8 @@ table Mistake | line: Str           | problem: Problem {
   again       | "06:00 ARR BA1"     | :repeated
   retimed     | "09:00 ARR BA001"   | :repeated
   end         | "END"               | :early_end
+  hidden      | "#\r07:05 ARR BA2"  | :hidden_text
+  two_notes   | "# one\r# two"      | :hidden_text
 }
 
 test "a bad line is reported by its number, and the others still count" {
