@@ -627,3 +627,75 @@ test "a carriage return that hides nothing is only white space" with scenarios {
     "Windows over a limit: 0",
   ])
 }
+
+test "a misnamed file is in the report, and exits with 1" with scenarios {
+  expect_once(
+    [("drop/BA.txt", "07:00 ARR BA1\nEND\n"), ("drop/lh.txt", "07:05 ARR LH1\nEND\n")],
+    1,
+    ["Movements counted: BA 1", "Misnamed file, not counted: lh.txt", "Windows over a limit: 0"],
+  )
+}
+
+test "misnamed files come between the bad lines and the breaches, in order" with scenarios {
+  files: List<(Str, [u8])> = [
+    ("drop/BA.txt", "07:00 ARR BA1\nEND\n"),
+    ("drop/LH.txt", "07:59 ARR LH1\n24:00 DEP LH2\nEND\n"),
+    ("drop/U2.txt", "09:00 DEP U21\n"),
+    ("drop/af.txt", "07:10 ARR AF1\nEND\n"),
+    ("drop/Zürich.txt", ""),
+    ("drop/BA.TXT", "07:20 ARR BA2\nEND\n"),
+    ("drop/BA (1).txt", "07:30 ARR BA3\n"),
+  ]
+
+  expect_once(files, 1, [
+    "Movements counted: BA 1, LH 1",
+    "U2.txt doesn't end with END, so it isn't counted",
+    "LH.txt line 2 isn't counted: the time has to be from 00:00 to 23:59",
+    "Misnamed file, not counted: BA (1).txt",
+    "Misnamed file, not counted: BA.TXT",
+    "Misnamed file, not counted: Z??rich.txt",
+    "Misnamed file, not counted: af.txt",
+    "60 min 07:00-07:59 arrivals 2, limit 1, beyond it: 07:59 ARR LH1",
+    "Windows over a limit: 1",
+  ])
+}
+
+test "other names, hidden files and subfolders aren't misnamed" with scenarios {
+  files: List<(Str, [u8])> = [
+    ("drop/BA.txt", "07:00 ARR BA1\nEND\n"),
+    ("drop/LH.txt.part", "07:05 ARR LH1\nEND\n"),
+    ("drop/.LH.txt", "07:05 ARR LH1\nEND\n"),
+    ("drop/LH.csv", "07:05,ARR,LH1\n"),
+    ("drop/old.txt/af.txt", "07:05 ARR AF1\nEND\n"),
+  ]
+
+  expect_once(files, 0, ["Movements counted: BA 1", "Windows over a limit: 0"])
+}
+
+const with_lh_misnamed = "BA 1\nMisnamed file, not counted: lh.txt"
+
+test "there's one report for each time that a misnamed file comes, is renamed or goes"
+    with scenarios {
+  with_watcher(process => {
+    on_host(() => {
+      write_slowly("drop/lh.txt", ["09:00 ARR LH1", "END"])
+      wait(1s)
+      write_slowly("drop/lh.txt", ["10:00 ARR LH1", "END"])
+      wait(1s)
+      io.rename("drop/lh.txt", "drop/LH.txt")
+      wait(1s)
+      io.rename("drop/LH.txt", "drop/lh.txt")
+      wait(1s)
+      io.remove("drop/lh.txt")
+      wait(1s)
+    })
+
+    expect all_reports(process.stdout()) == [
+      clear("BA 1"),
+      clear(with_lh_misnamed),
+      clear("BA 1, LH 1"),
+      clear(with_lh_misnamed),
+      clear("BA 1"),
+    ]
+  })
+}
