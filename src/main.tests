@@ -2,6 +2,7 @@
 import file_details
 import io
 import sim
+import system
 import tasks
 import server/scenarios {
   HostProcess, main_host, remove_file, run_command, start_command, wait, write_file,
@@ -697,5 +698,112 @@ test "there's one report for each time that a misnamed file comes, is renamed or
       clear(with_lh_misnamed),
       clear("BA 1"),
     ]
+  })
+}
+
+// These are in the order of their bytes. `shown` is how a report shows a misnamed one.
+table Name   | spelling: Str    | shown: Str? {
+  line_feed  | "%0AEND.txt"     | "?END.txt"
+  hidden     | ".lh.txt"        | none
+  extension  | ".txt"           | none
+  capitals   | "LH.TxT"         | "LH.TxT"
+  airline    | "LH.txt"         | none
+  temporary  | "LH.txt.part"    | none
+  lower_case | "lh.txt"         | "lh.txt"
+  edges      | "~%20%7F%1F.txt" | "~ ??.txt"
+  not_utf8   | "%80z.txt"       | "?z.txt"
+  accented   | "%C3%A9a.txt"    | "??a.txt"
+  same_shown | "%C3%BCa.txt"    | "??a.txt"
+}
+
+fn Name.path(self) -> Path {
+  name = system.decode_file_name(@spelling.bytes.percent_decode() else panic("it's well formed"))
+  "drop/{name}"
+}
+
+type NameChange = write(Name) | make_folder(Name) | remove(Name) | rename(Name, Name)
+type NameChanges = List<List<NameChange>> where it.size <= 4 and it.all(burst => burst.size <= 5)
+
+fn change_name(change: NameChange) {
+  match change {
+    :write(name) => {
+      io.remove(name.path())
+      write_slowly(name.path(), ["09:00 ARR LH1", "END"])
+    }
+    :make_folder(name) => if name is not :airline {
+      io.remove(name.path())
+      io.make_folders(name.path())
+    }
+    :remove(name) => io.remove(name.path())
+    :rename(from, to) => if from != to and is_file(from) {
+      io.remove(to.path())
+      io.rename(from.path(), to.path())
+    }
+  }
+}
+
+fn is_file(name: Name) -> Bool { io.stat(name.path()) is some(stat) and stat.kind is :file }
+
+test "the report lists just the misnamed files, however names come and go" (bursts: NameChanges)
+    with scenarios {
+  with_watcher(process => on_host(() => {
+    for burst in bursts {
+      for change in burst { change_name(change) }
+
+      var lines: List<Text> = [if is_file(:airline) { "BA 1, LH 1" } else { "BA 1" }]
+      for name in Name.all {
+        if name.shown is some(shown) and is_file(name) {
+          lines.push("Misnamed file, not counted: {shown}")
+        }
+      }
+
+      expect settled_report(process) == clear(lines.join("\n"))
+    }
+  }))
+}
+
+// How a file with two of LH's flights gets another name. An SFTP server renames by a link.
+table Renaming | from: Path    | to: Path {
+  mended       | "drop/lh.txt" | "drop/LH.txt"
+  by_link      | "drop/lh.txt" | "drop/LH.txt"
+  over_older   | "drop/lh.txt" | "drop/LH.txt"
+  still_wrong  | "drop/lh.txt" | "drop/lh.TXT"
+  spoiled      | "drop/LH.txt" | "drop/lh.txt"
+}
+
+test "no report is silent about a file that's renamed, at whatever point of a check"
+    with scenarios {
+  (renaming, options, operation) = (each(Renaming.all), each("", "--once"), each(1..=90))
+  with_files([("drop/BA.txt", "END\n")], () => {
+    on_host(() => {
+      io.save(renaming.from, "09:00 ARR LH1\n11:00 ARR LH2\nEND\n")
+      if renaming is :over_older { io.save(renaming.to, "END\n") }
+    })
+
+    (process, renamed) = sim.pause_at_file_operation(
+      operation,
+      1m,
+      () => {
+        started = start_command("{arguments} {options}")
+        wait(100ms)
+        write_file("drop/af.txt", "")  // This gives a running watcher a second check.
+        wait(500ms)
+        started
+      },
+      _ => on_host(() => if renaming is :by_link {
+        file_details.make_hard_link(renaming.from, renaming.to)
+        io.remove(renaming.from)
+      } else {
+        io.rename(renaming.from, renaming.to)
+      }),
+    )
+
+    if operation == 90 { expect renamed is none }  // So no operation was left out.
+    wait(1s)
+    for report in process.stdout().trim().split_text("\n\n") {
+      expect report.contains("LH 2") or report.contains("Misnamed file, not counted: lh.")
+    }
+
+    process.signal(:term)
   })
 }
