@@ -1,7 +1,7 @@
 # Notes
 
 ## Open questions
-- **Should a misnamed file be in the report?** `ba.txt` and `BA.TXT` only get a warning in the log, as an upload's temporary name does. So the report can be clean, and `--once` exit with 0, without that airline's flights.
+None.
 
 ## Rules that must always hold
 1. A window is reported if and only if its arrivals, departures or total exceed its limit. That goes for every sixty minutes and every fifteen, whichever minute they start at.
@@ -11,6 +11,7 @@
 5. A partly written file never counts.
 6. A line that can't be parsed is reported with its number, and never skipped silently.
 7. No text that follows a carriage return in a comment is passed over silently.
+8. Every report lists just the misnamed files, and none of their flights counts.
 
 ## Other rules
 - Flights in the same minute are ordered by airline code, then flight number and its letter, then arrival before departure. That decides which of them is beyond a limit.
@@ -21,7 +22,9 @@
 - Only windows that lie within the day are reported, so the last hour starts at 23:00 and the last quarter at 23:45.
 - A window that's over several limits has a line for each, and counts once in "Windows over a limit". Hours come before quarters.
 - A closed or renamed file is read at once. A removal takes effect once the name has been free for 250 ms, so that replacing a file doesn't give a report without it. An open or unreadable file is tried again that often.
+- A misnamed file's coming or going is reported after 250 ms, or in any report that comes sooner. A file that's renamed during a check may be in that one report under both names.
+- Giving an airline's file a wrong name is a removal, so a report that comes within those 250 ms still counts the version that was read under the right name.
 - A file that's rewritten through another hard link is found within about a second, by its size or time.
 - Every complete file gets a recheck, even if it's unchanged. Files that land together may share one, and one file may get two.
-- Symbolic links, pipes and subfolders are never read. A name that begins with a dot is ignored without a warning.
+- Symbolic links, pipes and subfolders are never read, but a link or a pipe can be misnamed. A name that begins with a dot is ignored without a warning.
 - Nothing is saved. After a restart, an airline whose file is incomplete has no movements until a complete one lands.

@@ -22,17 +22,18 @@ Watches a folder where airlines drop their schedules for a day. Whenever a compl
 
 A window starts at every minute, so each fifteen minutes is checked against its own limit and as part of every hour that encloses it. A window's earliest flights use up its limit, and the rest are beyond it.
 
-Standard error gets a log in JSON lines, with each file, bad line, recheck and breach. With `--once` it prints one report, without the `Recheck at` line, so that the same folder gives the same report. The log has the time. It then exits with 0 if all is well, or with 1 for a breach, a bad line or a schedule that it couldn't use. It exits with 2 for a wrong option, or if it can't read the folder or write its report. It also does so if the folder is moved, or its path comes to lead to another one, so restart it when you point a link at the next day's folder.
+Standard error gets a log in JSON lines, with each file, bad line, recheck and breach. With `--once` it prints one report, without the `Recheck at` line, so that the same folder gives the same report. The log has the time. It then exits with 0 if all is well, or with 1 for a breach, a bad line, a misnamed file or a schedule that it couldn't use. It exits with 2 for a wrong option, or if it can't read the folder or write its report. It also does so if the folder is moved, or its path comes to lead to another one, so restart it when you point a link at the next day's folder.
 
 ## Schedule files
 
-- A file is named for its airline's IATA or ICAO code, in capitals: `BA.txt`, `U2.txt`, `RYR.txt`. Any other name is ignored, with a warning in the log. Removing a file withdraws its movements.
+- A file is named for its airline's IATA or ICAO code, in capitals: `BA.txt`, `U2.txt`, `RYR.txt`. Removing a file withdraws its movements.
+- A file is misnamed if its name ends in `.txt`, in any mix of capitals, doesn't begin with a dot, and isn't an airline's. A subfolder never is. It's never read, but every report has a line such as `Misnamed file, not counted: lh.txt`. These come between the bad lines and the breaches, in the order of the names' bytes, with `?` for each byte that isn't printable ASCII.
 - Each line is `HH:MM`, `ARR` or `DEP`, and one of that airline's flights, in any order of time. Blank lines and lines that begin with `#` are allowed.
 - Only a line feed ends a line, or counts in its number. A comment with anything but white space after a carriage return is a bad line, since an editor shows that as a line of its own. After `END`, it holds the file up, as any bad line there does.
 - A file can be up to 1 MiB, which is room for over 50,000 movements. A larger one can't be read.
 - The last line is `END`. While a file lacks it, is open for writing or can't be read, the airline's last complete version counts, and the report says so. The same goes for a file with a NUL byte, which is what a gap in an upload looks like. So save it as ASCII or UTF-8, and not as UTF-16.
 
-Upload under another name and rename, or truncate the file and write it, as `cp` does. Don't overwrite it without truncating, as `rsync --inplace` does: the old `END` stays, so a writer that dies leaves a mixture that looks whole. If the file is another user's and the watcher isn't root, Linux won't say whether it's open. Such a mixture can then also be read in mid-write, and `touch -c -m` on a finished file holds it up until it's uploaded again.
+Upload under a name that doesn't end in `.txt`, such as `BA.txt.part`, and then rename it, or truncate the file and write it, as `cp` does. Don't overwrite it without truncating, as `rsync --inplace` does: the old `END` stays, so a writer that dies leaves a mixture that looks whole. If the file is another user's and the watcher isn't root, Linux won't say whether it's open. Such a mixture can then also be read in mid-write, and `touch -c -m` on a finished file holds it up until it's uploaded again.
 
 Run the watcher on the machine whose disk holds the folder, since Linux doesn't report other machines' changes to a network mount.
 
@@ -40,6 +41,7 @@ Run the watcher on the machine whose disk holds the folder, since Linux doesn't 
 
 - The folder is one day. No window crosses midnight, so 23:50 and 00:10 never share one, and one set of limits holds all day.
 - A file has `END` and no checksum. So a mixture that ends with an old `END` passes for whole, and so does an upload that dies just after a stray `END`.
+- Other names, such as `LH.txt.part` and `LH.csv`, are only in the log. So a report can be clean while flights wait under one of them.
 - A bad line doesn't void its file. The other lines count, and every report lists the bad one until it's mended.
 - Another user's file waits for its close for as long as it takes, and the report shows it as still being written.
 - Two codes are two airlines, so an airline must send under just one. A flight that's in both `BA.txt` and `BAW.txt` counts twice.

@@ -1,4 +1,5 @@
-// Decides when to look at each airline's file, from what the system says has happened to it.
+// Decides when to look at each airline's file, and when to list the misnamed ones, from what the
+// system says has happened.
 import unix { ChangeKind }
 import ./flight { Airline }
 
@@ -12,6 +13,7 @@ pub type Agenda {
   unclosed: Set<Airline> = Set(),
   // When each file that seems to have gone was removed, or else was first found to be missing.
   gone_since: Map<Airline, MonotonicTime> = Map(),
+  listing_due_at: MonotonicTime? = none,
 }
 
 pub fn Agenda.new() -> Agenda { Agenda {} }
@@ -52,7 +54,7 @@ pub fn Agenda.note(edit self, airline: Airline, kind: ChangeKind, now: Monotonic
   match kind {
     :closed_after_write | :moved_here => {
       @unclosed.swap_remove(airline)
-      @due_at[airline] = now
+      @look_now(airline, now)
     }
     // Some SFTP servers put a finished file in place by a hard link, which is only :created.
     :created | :removed | :moved_away => {
@@ -67,9 +69,25 @@ pub fn Agenda.note(edit self, airline: Airline, kind: ChangeKind, now: Monotonic
   }
 }
 
+pub fn Agenda.look_now(edit self, airline: Airline, now: MonotonicTime) { @due_at[airline] = now }
+
 // An earlier time stands, so that a stream of changes can't put the look off for ever.
 pub fn Agenda.look_later(edit self, airline: Airline, now: MonotonicTime) {
   if not @due_at.has(airline) { @due_at[airline] = now + settle_time }
+}
+
+// It waits as long as a removal does, so that a file which is given a wrong name is withdrawn in
+// the report that first lists it.
+pub fn Agenda.list_later(edit self, now: MonotonicTime) {
+  @listing_due_at = @listing_due_at else now + settle_time
+}
+
+// Returns whether to list the folder now. A listing that's waiting goes ahead of any report.
+pub fn Agenda.take_listing(edit self, is_report_due: Bool, now: MonotonicTime) -> Bool {
+  due = @listing_due_at else return false
+  if now < due and not is_report_due { return false }
+  @listing_due_at = none
+  true
 }
 
 // Returns whether to act on what a look has just found. A look that was due for another reason may
@@ -95,12 +113,14 @@ pub fn Agenda.has_settled(
   false
 }
 
-// Makes these files due now. It forgets which were open or gone, since that may have changed.
+// Makes these files and a listing due now. It forgets which were open or gone, since that may have
+// changed.
 pub fn Agenda.start_over(edit self, airlines: [Airline], now: MonotonicTime) {
   claim every airline in airlines { @is_due_by(airline, now) }
 
   @unclosed.clear()
   @gone_since.clear()
+  @listing_due_at = now
   for airline in airlines { @due_at[airline] = now }
 }
 
@@ -108,8 +128,11 @@ pub fn Agenda.seems_open(self, airline: Airline) -> Bool { @unclosed.has(airline
 
 pub fn Agenda.next_due(self) -> MonotonicTime? {
   claim every _, time in @due_at { result is some(first) and first <= time }
+  claim if @listing_due_at is some(time) { result is some(first) and first <= time }
 
-  @due_at.values().min()
+  var times = @due_at.values()
+  if @listing_due_at is some(time) { times.push(time) }
+  times.min()
 }
 
 pub fn Agenda.take_due(edit self, now: MonotonicTime) -> List<Airline> {

@@ -78,6 +78,11 @@ pub fn Board.update(edit self, airline: Airline, finding: Finding) -> Bool {
   }
 }
 
+// Whether a report would count an airline's file, or say why it's held up.
+pub fn Board.mentions(self, airline: Airline) -> Bool {
+  @schedules.has(airline) or @holdups.has(airline)
+}
+
 // Whether any file or line has been left out.
 pub fn Board.has_problems(self) -> Bool {
   claim result == not @is_whole()

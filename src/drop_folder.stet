@@ -1,6 +1,7 @@
 // Finds airlines' files in the folder, and reads only those that are complete.
 import io
 import system
+import unix
 import ./flight { Airline }
 import ./schedule { Schedule, ends_with_end, is_read_from, looks_whole }
 
@@ -17,6 +18,46 @@ pub fn airline_of(name: Str) -> Airline? {
   claim every airline: Airline { (result == airline) == (name == "{airline}.txt") }
 
   Airline.of(try name.strip_suffix(extension))
+}
+
+// Whether a file seems to be meant as a schedule, though its name is no airline's.
+pub fn is_misnamed(name: [u8]) -> Bool {
+  name.last_items(extension.size).equals_no_case_ascii(extension)
+    and not name.starts_with(".")
+    and airline_of(system.decode_file_name(name)) is none
+}
+
+// Files' names, as their bytes.
+pub type Names = Set<List<u8>>
+
+pub data Listing { airlines: Set<Airline> = Set(), misnamed: Names = Set() }
+
+pub fn list(folder: io.Folder) -> Listing {
+  var listing = Listing {}
+
+  // Linux lists a large folder in pieces, and can miss both names of a file that's renamed between
+  // two of them. The other listing then has one.
+  for name in file_names(folder) + file_names(folder) {
+    if is_misnamed(name) { listing.misnamed.add(name) }
+    if airline_of(system.decode_file_name(name)) is some(airline) { listing.airlines.add(airline) }
+  }
+
+  listing
+}
+
+// Leaves out subfolders. `Folder.list` would also leave out a file that's renamed before it has
+// been examined.
+fn file_names(folder: io.Folder) -> List<List<u8>> {
+  match FileInfo.read_folder(folder.handle) {
+    :ok(entries) =>
+      entries.filter(entry => not is_subfolder(folder, entry)).map(entry => entry.name)
+    :failed(reason) => fail folder.error("", reason)
+  }
+}
+
+fn is_subfolder(folder: io.Folder, entry: unix.Entry) -> Bool {
+  if entry.kind is not :unknown { return entry.kind is :folder }
+  folder.stat(system.decode_file_name(entry.name)) is some(stat) and stat.kind is :folder
 }
 
 // A folder, and the path that led to it. Linux doesn't report that a path has come to lead

@@ -15,7 +15,7 @@ claim never uses Stdout except [io.write_stdout, cli.read, cli.report]
 
 claim before io.write_stdout(bytes) {
   any cli.read<Options>(_, _, _, _, _) returned options {
-    last report.render(_, shown, found) returned text
+    last report.render(_, shown, _, found) returned text
       and bytes == text.bytes
       and are_breaches_on(found, shown, Limits { hour: options.hour, quarter: options.quarter })
   }
@@ -27,6 +27,8 @@ claim never uses files except [
   drop_folder.DropFolder.at,
   drop_folder.DropFolder.open,
   drop_folder.stat_of,
+  FileInfo.read_folder,
+  io.Folder.stat,
   io.list,
   file_watch.watch_tree_filtered,
   file_watch.TreeWatch.next_skipping,
@@ -38,7 +40,7 @@ claim before Board.update(_, airline, finding) {
 
 // The board starts empty, and is only ever what the latest update left.
 claim before Board.update(board, _, _) { is_latest(board) }
-claim before report.render(_, board, _) { is_latest(board) }
+claim before report.render(_, board, _, _) { is_latest(board) }
 
 // Watches the schedules in FOLDER, and reports every sixty or fifteen minutes that's over a limit.
 data Options {
@@ -64,11 +66,12 @@ fn run(options: Options) -> u8 {
   // With --once, it prints one true report with no time, and gives 0 just if that has nothing wrong
   // in it.
   claim if succeeds and options.once {
-    any report.render(time, board, found) returned text {
+    any report.render(time, board, misnamed, found) returned text {
       time is none
         and are_breaches_on(found, board, Limits { hour: options.hour, quarter: options.quarter })
         and io.printed() == text.bytes
-        and result == if found.is_empty() and board.is_whole() { 0 } else { 1 }
+        and result
+          == if found.is_empty() and board.is_whole() and misnamed.is_empty() { 0 } else { 1 }
     }
   }
 

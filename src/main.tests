@@ -125,14 +125,14 @@ test "a file is picked up as it lands, replaced, and withdrawn when it's removed
   })
 }
 
-test "a copy, a temporary file or a file in a subfolder changes nothing" with scenarios {
+test "a copy, a temporary file or a file in a subfolder never counts" with scenarios {
   with_watcher(process => {
-    for name in ["BA (1).txt", "BA.txt.part", "old/BA.txt"] {
-      write_file("drop/{name}", "07:00 ARR BA1\nEND\n")
-    }
-
+    for name in ["BA.txt.part", "old/BA.txt"] { write_file("drop/{name}", "07:00 ARR BA1\nEND\n") }
     wait(1m)
     expect process.stdout().count("Recheck at") == 1
+
+    write_file("drop/BA (1).txt", "07:00 ARR BA1\nEND\n")
+    expect settled_report(process) == clear("BA 1\nMisnamed file, not counted: BA (1).txt")
   })
 }
 
@@ -698,6 +698,16 @@ test "there's one report for each time that a misnamed file comes, is renamed or
       clear(with_lh_misnamed),
       clear("BA 1"),
     ]
+  })
+}
+
+test "a report that comes for another reason lists a misnamed file that has just come"
+    with scenarios {
+  with_watcher(process => {
+    write_file("drop/lh.txt", "END\n")
+    write_file("drop/BA.txt", "07:00 ARR BA1\nEND\n")
+    wait(1s)
+    expect all_reports(process.stdout()) == [clear("BA 1"), clear(with_lh_misnamed)]
   })
 }
 

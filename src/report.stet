@@ -1,21 +1,21 @@
 // Words the outcome of a recheck for the coordinators.
 import ./board { Board }
 import ./breaches { Breach, is_in_order }
-import ./drop_folder { Holdup, file_name }
+import ./drop_folder { Holdup, Names, file_name }
 import ./flight { Airline }
 import ./movement { Movement }
 import ./schedule { BadLine, Schedule }
 
 // Each report is complete in itself. It repeats every problem with a file that's still there, so
 // that nobody takes a clean result to cover flights that weren't counted.
-pub fn render(time: Moment?, board: Board, found: [Breach]) -> Text {
+pub fn render(time: Moment?, board: Board, misnamed: Names, found: [Breach]) -> Text {
   proved require is_in_order(found)
 
   // It has a line for each problem and each breach, in order, and counts each window once.
   claim result
     == (if time is some(now) { "Recheck at {now}\n".bytes } else { "".bytes })
       + "{counted_line(board)}\n".bytes
-      + problem_lines(board).flat_map(line => line.bytes + ['\n'])
+      + (problem_lines(board) + misnamed_lines(misnamed)).flat_map(line => line.bytes + ['\n'])
       + found.flat_map(breach => breach_text(breach) + ['\n'])
       + "Windows over a limit: ".bytes
       + decimal(windows_in(found))
@@ -24,7 +24,7 @@ pub fn render(time: Moment?, board: Board, found: [Breach]) -> Text {
   var report = if time is some(now) { "Recheck at {now}\n" } else { "" }
   report.add("{counted_line(board)}\n")
   spec head = report
-  problems = problem_lines(board)
+  problems = problem_lines(board) + misnamed_lines(misnamed)
   for at, line in problems {
     invariant report == head.bytes + problems[..at].flat_map(done => done.bytes + ['\n'])
 
@@ -100,6 +100,20 @@ fn bad_line(airline: Airline, bad: BadLine) -> Text {
   claim result.starts_with("{airline}.txt line {bad.number} isn't counted: ")
 
   "{file_name(airline)} line {bad.number} isn't counted: {bad.problem.message.unquoted()}"
+}
+
+fn misnamed_lines(misnamed: Names) -> List<Text> {
+  misnamed.keys().sorted().map(name => "Misnamed file, not counted: {printable(name)}")
+}
+
+// A name may hold any byte, even a line feed.
+fn printable(name: [u8]) -> Text {
+  var shown = ""
+  for byte in name {
+    shown.push(if byte is ' '..='~' { byte } else { '?' })
+  }
+
+  shown
 }
 
 pub fn describe(holdup: Holdup) -> LogLine {

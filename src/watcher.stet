@@ -7,7 +7,7 @@ import unix
 import ./agenda { Agenda }
 import ./board { Board }
 import ./breaches
-import ./drop_folder { DropFolder }
+import ./drop_folder { DropFolder, Names }
 import ./event_log
 import ./flight { Airline }
 import ./limits { Limits }
@@ -21,6 +21,7 @@ type Watcher {
   folder: DropFolder,
   limits: Limits,
   board: Board = Board.new(),
+  misnamed: Names = Set(),
   agenda: Agenda = Agenda.new(),
   // How each file was just before its last look.
   stats: Map<Airline, system.Stat> = Map(),
@@ -30,17 +31,17 @@ type Watcher {
 // a limit. The report has no time, so that the same folder always gives the same one.
 pub fn check_once(folder: Path, limits: Limits) -> Bool {
   claim if succeeds {
-    any report.render(time, board, found) returned text {
+    any report.render(time, board, misnamed, found) returned text {
       time is none
         and are_breaches_on(found, board, limits)
         and io.printed() == text.bytes
-        and result == (found.is_empty() and board.is_whole())
+        and result == (found.is_empty() and board.is_whole() and misnamed.is_empty())
     }
   }
 
   var watcher = Watcher { folder: DropFolder.at(folder), limits }
   watcher.first_look()
-  watcher.recheck(none) and not watcher.board.has_problems()
+  watcher.recheck(none) and not watcher.board.has_problems() and watcher.misnamed.is_empty()
 }
 
 // Checks what's in the folder now, and again whenever that changes.
@@ -62,7 +63,7 @@ pub fn watch(folder: Path, limits: Limits) {
 
     batch = tasks.limit_waits(watcher.time_to_wait(), () => changes.next_skipping(is_subfolder))
     for change in batch else [] { watcher.note(change) }
-    if watcher.look_at_due_files() { _ = watcher.recheck(Clock.now()) }
+    if watcher.catch_up() { _ = watcher.recheck(Clock.now()) }
   }
 }
 
@@ -72,7 +73,7 @@ fn Watcher.first_look(edit self) {
   claim follows_from(@board, old @board)
 
   @start_over()
-  _ = @look_at_due_files()
+  _ = @catch_up()
 }
 
 // Makes every file due, including those that may have gone.
@@ -106,6 +107,11 @@ fn Watcher.note(edit self, change: unix.Change) {
       } else if change.kind is :closed_after_write | :moved_here {
         event_log.log_ignored(name)
       }
+
+      if change.kind is :created | :removed | :moved_here | :moved_away
+          and drop_folder.is_misnamed(change.name) {
+        @agenda.list_later(Clock.monotonic())
+      }
     }
   }
 }
@@ -125,6 +131,42 @@ fn Watcher.remember_stat(edit self, folder: io.Folder, airline: Airline) {
   } else {
     @stats.swap_remove(airline)
   }
+}
+
+// Does all that's due, and returns whether there's anything new to report.
+fn Watcher.catch_up(edit self) -> Bool {
+  has_news = @look_at_due_files()
+  if not @agenda.take_listing(has_news, Clock.monotonic()) { return has_news }
+  @list_misnamed() or has_news
+}
+
+// Returns whether there's anything new to report. A misnamed file that has gone may now have an
+// airline's name, though that change hasn't been heard of yet. So each new file in the listing gets
+// a look at once.
+fn Watcher.list_misnamed(edit self) -> Bool {
+  folder = @folder.open()
+  listing = drop_folder.list(folder)
+  for airline in listing.airlines {
+    if not @has_looked_at(folder, airline) { @agenda.look_now(airline, Clock.monotonic()) }
+  }
+
+  has_news = @look_at_due_files()
+  earlier = replace(edit @misnamed, listing.misnamed)
+
+  // A file that went before its look may have got its wrong name back.
+  if not listing.airlines.all(airline => @board.mentions(airline)) {
+    @misnamed.add_all(earlier)
+    @agenda.list_later(Clock.monotonic())
+  }
+
+  has_news or @misnamed != earlier
+}
+
+// Whether the last look at an airline's name was at the file that has it now.
+fn Watcher.has_looked_at(self, folder: io.Folder, airline: Airline) -> Bool {
+  @stats.get(airline) is some(earlier)
+    and drop_folder.stat_of(folder, airline) is some(stat)
+    and stat.is_same_file(earlier)
 }
 
 // Returns whether there's anything new to report.
@@ -192,9 +234,10 @@ spec fn follows_from(board: Board, first: Board) -> Bool {
 // Returns true if no window is over a limit.
 fn Watcher.recheck(self, time: Moment?) -> Bool {
   claim if succeeds {
-    any report.render(shown_time, board, found) returned text {
+    any report.render(shown_time, board, misnamed, found) returned text {
       shown_time == time
         and identical(board, @board)
+        and identical(misnamed, @misnamed)
         and are_breaches_on(found, board, @limits)
         and io.printed() == text.bytes
         and result == found.is_empty()
@@ -204,6 +247,6 @@ fn Watcher.recheck(self, time: Moment?) -> Bool {
   day = @board.day()
   found = breaches.find(day, @limits)
   event_log.log_recheck(day.movements.size, found)
-  io.write_stdout(report.render(time, @board, found))
+  io.write_stdout(report.render(time, @board, @misnamed, found))
   found.is_empty()
 }

@@ -3,18 +3,34 @@ import ./limits { Capacity }
 
 with Fs, Disk, FileInfo, FileControl = FakeDisk.new()
 
+fn new_watcher() -> Watcher {
+  roomy = Capacity { arrivals: 9, departures: 9, total: 9 }
+  Watcher { folder: DropFolder.at("drop"), limits: Limits { hour: roomy, quarter: roomy } }
+}
+
+test "a misnamed file stays listed if it's mended and then gets its wrong name back" {
+  io.make_folders("drop")
+  io.save("drop/lh.txt", "END")
+  var watcher = new_watcher()
+  watcher.first_look()
+
+  // It's LH.txt while the folder is listed, and no longer by the time of its look.
+  mended = unix.Entry { name: "LH.txt".bytes, kind: :file }
+  for _ in 0..2 { FileInfo.read_folder.answer_next(:ok([mended])) }
+  expect not watcher.list_misnamed() and watcher.misnamed.keys() == ["lh.txt".bytes]
+
+  io.remove("drop/lh.txt")
+  _ = tasks.sleep(250ms)
+  expect watcher.catch_up() and watcher.misnamed.is_empty()
+}
+
 test "after changes were lost, it finds every file that came, changed or went" {
   io.make_folders("drop")
   for (name, contents) in [("AF", "07:00 ARR AF1\n"), ("BA", "END"), ("KL", "END")] {
     io.save("drop/{name}.txt", contents)
   }
 
-  roomy = Capacity { arrivals: 9, departures: 9, total: 9 }
-  var watcher = Watcher {
-    folder: DropFolder.at("drop"),
-    limits: Limits { hour: roomy, quarter: roomy },
-  }
-
+  var watcher = new_watcher()
   watcher.start_over()
   expect watcher.look_at_due_files() and watcher.board.holdups.keys() == ["AF"]
 

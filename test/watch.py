@@ -134,6 +134,26 @@ def a_huge_file_is_held_up(schedules):
     wait_for_report(schedules)
 
 
+def a_file_is_renamed_to_and_fro(schedules):
+    """The folder is large enough for Linux to list it in many pieces."""
+    for number in range(5000):
+        write(f"drop/.clutter{number}", "")
+    movements, problem = schedule("SK", 5, "misnamed"), "Misnamed file, not counted: sk.txt"
+    write("drop/sk.txt", contents(movements))
+    wait_for_report(schedules, [problem])
+    start = len(reports())
+    for turn in range(200):
+        for names in [("drop/sk.txt", "drop/SK.txt"), ("drop/SK.txt", "drop/sk.txt")]:
+            os.rename(*names)
+            time.sleep(turn % 4 / 1000)
+    os.rename("drop/sk.txt", "drop/SK.txt")
+    schedules["SK"] = movements
+    wait_for_report(schedules)
+    for report in reports()[start:]:
+        is_held_up = any(each.startswith("SK.txt ") for each in report)
+        assert "SK 5" in report[0] or is_held_up or problem in report, report[:3]
+
+
 def changes_are_lost(watcher, schedules):
     """Overflows the kernel's queue of changes, so that the last ones are never reported."""
     with open("/proc/sys/fs/inotify/max_queued_events") as file:
@@ -148,8 +168,9 @@ def changes_are_lost(watcher, schedules):
     for airline in ["LH", "IB"]:
         schedules[airline] = schedule(airline, 200, "unseen")
         write(f"drop/{airline}.txt", contents(schedules[airline]))
+    write(b"drop/\xff\n.txt", "")
     watcher.send_signal(signal.SIGCONT)
-    wait_for_report(schedules)
+    wait_for_report(schedules, ["Misnamed file, not counted: ??.txt"])
 
 
 def a_day_far_beyond_any_airport():
@@ -182,6 +203,7 @@ def main():
         a_file_is_linked_into_place(schedules)
         a_pipe_is_never_opened(schedules)
         a_huge_file_is_held_up(schedules)
+        a_file_is_renamed_to_and_fro(schedules)
         changes_are_lost(watcher, schedules)
         shutil.rmtree("drop")
         assert watcher.wait(30) == 2
