@@ -56,12 +56,13 @@ For any files and any limits:
 - **Replacing.** A complete file replaces all of its airline's movements and no other's, one that stays missing withdraws them, and one that's held up changes none. Nothing else changes what counts. No flight's arrival or departure is counted twice.
 - **Windows.** A window's arrivals, departures or total are a breach if and only if they exceed their limit. Each breach comes once, hours before quarters and then in order of time. If there's none, no sixty or fifteen minutes anywhere hold too many of the flights that count.
 - **Flights.** A breach's flights are exactly those beyond the limit, in order of scheduled time and then of flight.
-- **Reports.** Each printed report has just those breaches, for the schedules that count at that moment and the limits that were given, and the number of windows that they're in. It has a line for each bad line and each file that's held up. The watcher prints one before it waits again, whenever a look at a file has changed anything.
-- **Exit status.** `--once` prints one report, with no time in it, and exits with 0 if that has no breach, bad line or held-up file, and otherwise with 1. If it fails on the way, it exits with 2.
+- **Misnamed files.** A listed file is misnamed if and only if its name fits the rule above. Every report has a line for each such file of the latest listing, in order and in printable ASCII. A listing keeps no other name, except that it keeps the earlier ones if an airline's file in it had gone by the time of its look.
+- **Reports.** Each printed report has just those breaches, for the schedules that count at that moment and the limits that were given, and the number of windows that they're in. It has a line for each bad line and each file that's held up. The watcher prints one before it waits again, whenever a look at a file or a listing has changed anything.
+- **Exit status.** `--once` prints one report, with no time in it, and exits with 0 if that has no breach, bad line, held-up file or misnamed file, and otherwise with 1. If it fails on the way, it exits with 2.
 
 The proofs stop at what Linux says about a file. For another user's file, "no writer" is a guess from the changes that the watcher has seen. They can't tell a whole file from a mixture that ends with an old `END`, or from a file that's cut just after a bad line's `END`.
 
-They begin once a file is due for a look. The list of due files is proved to take in each change that it's told of, and to forget none, and each file that's taken from it is looked at. Listing the folder, passing its changes on, waking up in time and timing a removal are only tested. So is noticing what Linux doesn't report: a write through another hard link, or a path that leads to another folder.
+They begin once a file is due for a look. The list of due files is proved to take in each change that it's told of, and to forget none, and each file that's taken from it is looked at. Listing the folder without its subfolders, deciding when to list it again, passing its changes on, waking up in time and timing a removal are only tested. So is noticing what Linux doesn't report: a write through another hard link, or a path that leads to another folder.
 
 A few indexes and lookups are checked at run time, where only a bug could make them fail. It isn't proved that the program never panics or runs out of memory.
 
@@ -69,4 +70,4 @@ A few indexes and lookups are checked at run time, where only a bug could make t
 
 Besides those, matching options to their names, refusing a wrong option, the reason that's given for a bad line or a held-up file, the order of those lines, the "Movements counted" line, and the log.
 
-The tests compare the breaches with a slow model, and the whole report with a model while three airlines write, rename, link, remove and abandon their files at once. They change a file during its read, and run the real program while six airlines write at once, a writer dies, and the kernel drops events. Another user's files are only tested on a simulated disk.
+The tests compare the breaches with a slow model, and the whole report with a model while three airlines write, rename, link, remove and abandon their files at once. They change a file during its read, rename one at each point of a check, and draw misnamed files and mixed line ends. They run the real program while six airlines write at once, a writer dies, a file is renamed to and fro, and the kernel drops events. Another user's files are only tested on a simulated disk.

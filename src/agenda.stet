@@ -113,14 +113,12 @@ pub fn Agenda.has_settled(
   false
 }
 
-// Makes these files and a listing due now. It forgets which were open or gone, since that may have
-// changed.
+// Makes these files due now. It forgets which were open or gone, since that may have changed.
 pub fn Agenda.start_over(edit self, airlines: [Airline], now: MonotonicTime) {
   claim every airline in airlines { @is_due_by(airline, now) }
 
   @unclosed.clear()
   @gone_since.clear()
-  @listing_due_at = now
   for airline in airlines { @due_at[airline] = now }
 }
 

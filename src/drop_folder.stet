@@ -22,6 +22,11 @@ pub fn airline_of(name: Str) -> Airline? {
 
 // Whether a file seems to be meant as a schedule, though its name is no airline's.
 pub fn is_misnamed(name: [u8]) -> Bool {
+  claim result
+    == (name is [.., '.', 't' | 'T', 'x' | 'X', 't' | 'T']
+      and name[0] != '.'
+      and every airline: Airline { system.escaped_name(name) != "{airline}.txt".bytes })
+
   name.last_items(extension.size).equals_no_case_ascii(extension)
     and not name.starts_with(".")
     and airline_of(system.decode_file_name(name)) is none
@@ -33,11 +38,23 @@ pub type Names = Set<List<u8>>
 pub data Listing { airlines: Set<Airline> = Set(), misnamed: Names = Set() }
 
 pub fn list(folder: io.Folder) -> Listing {
+  claim if succeeds {
+    every name: List<u8> {
+      result.misnamed.has(name)
+        == (is_misnamed(name) and any file_names(_) returned found { found.has(name) })
+    }
+  }
+
   var listing = Listing {}
 
   // Linux lists a large folder in pieces, and can miss both names of a file that's renamed between
   // two of them. The other listing then has one.
-  for name in file_names(folder) + file_names(folder) {
+  names = file_names(folder) + file_names(folder)
+  for at, name in names {
+    invariant every each: List<u8> {
+      listing.misnamed.has(each) == (is_misnamed(each) and names[..at].has(each))
+    }
+
     if is_misnamed(name) { listing.misnamed.add(name) }
     if airline_of(system.decode_file_name(name)) is some(airline) { listing.airlines.add(airline) }
   }

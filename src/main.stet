@@ -5,7 +5,7 @@ import logging
 import ./board { Board }
 import ./drop_folder
 import ./limits { Capacity, Limits }
-import ./outcome { are_breaches_on, is_latest }
+import ./outcome { are_breaches_on, cover_latest_listing, is_latest }
 import ./report
 import ./watcher
 
@@ -41,6 +41,9 @@ claim before Board.update(_, airline, finding) {
 // The board starts empty, and is only ever what the latest update left.
 claim before Board.update(board, _, _) { is_latest(board) }
 claim before report.render(_, board, _, _) { is_latest(board) }
+
+// Every report has each misnamed file of the latest listing.
+claim before report.render(_, _, misnamed, _) { cover_latest_listing(misnamed) }
 
 // Watches the schedules in FOLDER, and reports every sixty or fifteen minutes that's over a limit.
 data Options {

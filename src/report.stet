@@ -103,11 +103,18 @@ fn bad_line(airline: Airline, bad: BadLine) -> Text {
 }
 
 fn misnamed_lines(misnamed: Names) -> List<Text> {
+  claim result.size == misnamed.size
+  claim every at, name in misnamed.keys().sorted() {
+    result[at] == "Misnamed file, not counted: ".bytes + printable(name).bytes
+  }
+
   misnamed.keys().sorted().map(name => "Misnamed file, not counted: {printable(name)}")
 }
 
 // A name may hold any byte, even a line feed.
 fn printable(name: [u8]) -> Text {
+  claim result == name.map(byte => if 32 <= byte <= 126 { byte } else { '?' })
+
   var shown = ""
   for byte in name {
     shown.push(if byte is ' '..='~' { byte } else { '?' })

@@ -11,7 +11,7 @@ import ./drop_folder { DropFolder, Names }
 import ./event_log
 import ./flight { Airline }
 import ./limits { Limits }
-import ./outcome { are_breaches_on, is_latest }
+import ./outcome { are_breaches_on, cover_latest_listing, is_latest }
 import ./report
 
 // How often to check for the changes that Linux doesn't report.
@@ -51,6 +51,10 @@ pub fn watch(folder: Path, limits: Limits) {
     after Board.update(_, _, _) returned true { io.write_stdout returned _ }
   }
 
+  claim before file_watch.TreeWatch.next_skipping(_, _) {
+    after Watcher.list_misnamed(_) returned true { io.write_stdout returned _ }
+  }
+
   var watcher = Watcher { folder: DropFolder.at(folder), limits }
 
   // The watch begins before the first listing, so that no file can land unseen between the two.
@@ -59,7 +63,7 @@ pub fn watch(folder: Path, limits: Limits) {
   _ = watcher.recheck(Clock.now())
 
   while not tasks.is_canceled() {
-    invariant is_latest(watcher.board)
+    invariant is_latest(watcher.board) and cover_latest_listing(watcher.misnamed)
 
     batch = tasks.limit_waits(watcher.time_to_wait(), () => changes.next_skipping(is_subfolder))
     for change in batch else [] { watcher.note(change) }
@@ -71,9 +75,11 @@ fn is_subfolder(_path: [u8], is_folder: Bool) -> Bool { is_folder }
 
 fn Watcher.first_look(edit self) {
   claim follows_from(@board, old @board)
+  claim if succeeds { cover_latest_listing(@misnamed) }
 
   @start_over()
-  _ = @catch_up()
+  _ = @look_at_due_files()
+  _ = @list_misnamed()
 }
 
 // Makes every file due, including those that may have gone.
@@ -99,7 +105,10 @@ fn Watcher.time_to_wait(self) -> Duration {
 fn Watcher.note(edit self, change: unix.Change) {
   match change.kind {
     :watch_ended => fail io.error(@folder.path, :missing)
-    :events_lost => @start_over()
+    :events_lost => {
+      @start_over()
+      @agenda.list_later(Clock.monotonic())
+    }
     else => {
       name = system.decode_file_name(change.name)
       if drop_folder.airline_of(name) is some(airline) {
@@ -144,6 +153,21 @@ fn Watcher.catch_up(edit self) -> Bool {
 // airline's name, though that change hasn't been heard of yet. So each new file in the listing gets
 // a look at once.
 fn Watcher.list_misnamed(edit self) -> Bool {
+  claim identical(@limits, old @limits) and follows_from(@board, old @board)
+  claim if succeeds {
+    result == (Board.update returned true or @misnamed != old @misnamed)
+  }
+
+  // No name leaves the report unless that has every airline's file that was listed in its place.
+  claim if succeeds {
+    last drop_folder.list(_) returned listing and every name: List<u8> {
+      @misnamed.has(name)
+        == (listing.misnamed.has(name)
+          or ((old @misnamed).has(name)
+            and any airline in listing.airlines { not @board.mentions(airline) }))
+    }
+  }
+
   folder = @folder.open()
   listing = drop_folder.list(folder)
   for airline in listing.airlines {
@@ -171,7 +195,7 @@ fn Watcher.has_looked_at(self, folder: io.Folder, airline: Airline) -> Bool {
 
 // Returns whether there's anything new to report.
 fn Watcher.look_at_due_files(edit self) -> Bool {
-  claim identical(@limits, old @limits)
+  claim identical(@limits, old @limits) and identical(@misnamed, old @misnamed)
   claim if succeeds { result == Board.update returned true }
   claim if succeeds and not result {
     @board.schedules == old @board.schedules and @board.holdups == old @board.holdups
