@@ -48,3 +48,17 @@ test "after changes were lost, it finds every file that came, changed or went" {
   expect watcher.board.schedules.keys().sorted() == ["BA", "LH"]
   expect watcher.board.day().movements.map(each => "{each.flight}") == ["BA1", "LH1"]
 }
+
+test "only an airline's file that's at rest is read, and at most 1 MiB of it" {
+  io.make_folders("drop")
+  for name in ["BA.txt", "LH.txt", "af.txt", "KL.txt.part"] { io.save("drop/{name}", "END") }
+  writer = io.open_to_write("drop/BA.txt")
+  var watcher = new_watcher()
+  watcher.first_look()
+  _ = tasks.sleep(1s)
+  _ = watcher.catch_up()
+
+  expect Fs.read.calls.map(call => call.args.max_bytes) == [1024 * 1024]
+  expect watcher.board.schedules.keys() == ["LH"]
+  writer.close()
+}
