@@ -12,6 +12,7 @@ None.
 6. A line that can't be parsed is reported with its number, and never skipped silently.
 7. No text that follows a carriage return in a comment is passed over silently.
 8. Every report lists just the misnamed files, and none of their flights counts.
+9. A file's bytes are read only while it's at rest, and never more than 1 MiB of them.
 
 ## Other rules
 - Flights in the same minute are ordered by airline code, then flight number and its letter, then arrival before departure. That decides which of them is beyond a limit.

@@ -50,7 +50,7 @@ Run the watcher on the machine whose disk holds the folder, since Linux doesn't 
 
 For any files and any limits:
 
-- **Reading.** A file is used only if it had no writer just before its read and just after it, and had the same size, time and identity at both. Nothing else reads a file's bytes, and no read takes more than 1 MiB.
+- **Reading.** A file is used only if it had no writer just before its read and just after it, and had the same size, time and identity at both. Nothing else reads a file's bytes, only airlines' files are read, and no read takes more than 1 MiB.
 - **Whole files.** Such a file gives a schedule if and only if its last line, apart from blank lines and comments, is `END`, and it has no NUL byte. If a file with no bad lines is cut short or has gaps anywhere, what's left is refused, or still has all of its flights.
 - **Lines.** A line counts, as the movement that it spells, if and only if it's well formed, is that airline's and doesn't repeat an earlier line's flight and direction. Every other line is listed as bad under its own number, except for blank lines, comments and the closing `END`. Here and above, a comment with anything but white space after a carriage return is a bad line, and not a comment. No good line is listed.
 - **Replacing.** A complete file replaces all of its airline's movements and no other's, one that stays missing withdraws them, and one that's held up changes none. Nothing else changes what counts. No flight's arrival or departure is counted twice.

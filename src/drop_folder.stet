@@ -144,8 +144,10 @@ pub fn look(folder: io.Folder, airline: Airline, seems_open: Bool) -> Finding {
 
 // Fails with :changed if a writer has the file open, or touches it during the read.
 fn read_at_rest(folder: io.Folder, name: Str, seems_open: Bool) -> List<u8> {
-  // It returns what one read of the file gave.
+  // It returns what one read of the file gave, and has no other way to get at its bytes.
+  claim never uses files except [io.Folder.read, io.Folder.stat, io.Folder.is_open_for_writing]
   claim io.Folder.read.calls.size <= 1
+  claim before io.Folder.read(_, wanted, _) { wanted == name }
   claim if succeeds { io.Folder.read(path: name) returned result }
 
   // However large an airline's file is, no more than 1 MiB of it is ever held.

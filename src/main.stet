@@ -2,6 +2,7 @@ import cli
 import file_watch
 import io
 import logging
+import ./agenda { Agenda }
 import ./board { Board }
 import ./drop_folder
 import ./limits { Capacity, Limits }
@@ -21,19 +22,27 @@ claim before io.write_stdout(bytes) {
   }
 }
 
-// A file's bytes are only read at rest, and the board takes in nothing but what a look found.
+// A file's bytes are only read at rest. A function that's listed here may do anything, so the only
+// one of ours is `read_at_rest`, which has its own rules. None of the others gives a file's bytes.
 claim never uses files except [
   drop_folder.read_at_rest,
-  drop_folder.DropFolder.at,
-  drop_folder.DropFolder.open,
-  drop_folder.stat_of,
-  FileInfo.read_folder,
-  io.Folder.stat,
+  io.stat,
   io.list,
+  io.Folder.open_to_read,
+  io.Folder.stat,
+  FileInfo.read_folder,
   file_watch.watch_tree_filtered,
   file_watch.TreeWatch.next_skipping,
 ]
 
+// Only a look reads, so it's always an airline's file, and the agenda says whether it seems open.
+claim never uses drop_folder.read_at_rest except [drop_folder.look]
+
+claim before drop_folder.look(_, airline, guess) {
+  last Agenda.seems_open(_, airline) returned guess
+}
+
+// The board takes in nothing but what a look found.
 claim before Board.update(_, airline, finding) {
   last drop_folder.look(_, airline, _) returned finding
 }
