@@ -23,7 +23,7 @@ None.
 - Only windows that lie within the day are reported, so the last hour starts at 23:00 and the last quarter at 23:45.
 - A window that's over several limits has a line for each, and counts once in "Windows over a limit". Hours come before quarters.
 - A closed or renamed file is read at once. A removal takes effect once the name has been free for 250 ms, so that replacing a file doesn't give a report without it. An open or unreadable file is tried again that often.
-- A misnamed file's coming or going is reported after 250 ms, or in any report that comes sooner. A file that's renamed during a check may be in that one report under both names.
+- A misnamed file's coming or going is reported after 250 ms, or in any report that comes sooner. A file that's renamed during a check may be in that one report under both names. One that's renamed twice during the first check may be under neither, and a running watcher then reports again.
 - Giving an airline's file a wrong name is a removal, so a report that comes within those 250 ms still counts the version that was read under the right name.
 - A file that's rewritten through another hard link is found within about a second, by its size or time.
 - Every complete file gets a recheck, even if it's unchanged. Files that land together may share one, and one file may get two.

@@ -33,7 +33,7 @@ Standard error gets a log in JSON lines, with each file, bad line, recheck and b
 - A file can be up to 1 MiB, which is room for over 50,000 movements. A larger one can't be read.
 - The last line is `END`. While a file lacks it, is open for writing or can't be read, the airline's last complete version counts, and the report says so. The same goes for a file with a NUL byte, which is what a gap in an upload looks like. So save it as ASCII or UTF-8, and not as UTF-16.
 
-Upload under a name that doesn't end in `.txt`, such as `BA.txt.part`, and then rename it, or truncate the file and write it, as `cp` does. Don't overwrite it without truncating, as `rsync --inplace` does: the old `END` stays, so a writer that dies leaves a mixture that looks whole. If the file is another user's and the watcher isn't root, Linux won't say whether it's open. Such a mixture can then also be read in mid-write, and `touch -c -m` on a finished file holds it up until it's uploaded again.
+Upload under a name that doesn't end in `.txt`, such as `BA.txt.part`, and then rename it. Or truncate the file and write it, as `cp` does. Don't overwrite it without truncating, as `rsync --inplace` does: the old `END` stays, so a writer that dies leaves a mixture that looks whole. If the file is another user's and the watcher isn't root, Linux won't say whether it's open. Such a mixture can then also be read in mid-write, and `touch -c -m` on a finished file holds it up until it's uploaded again.
 
 Run the watcher on the machine whose disk holds the folder, since Linux doesn't report other machines' changes to a network mount.
 
@@ -56,7 +56,7 @@ For any files and any limits:
 - **Replacing.** A complete file replaces all of its airline's movements and no other's, one that stays missing withdraws them, and one that's held up changes none. Nothing else changes what counts. No flight's arrival or departure is counted twice.
 - **Windows.** A window's arrivals, departures or total are a breach if and only if they exceed their limit. Each breach comes once, hours before quarters and then in order of time. If there's none, no sixty or fifteen minutes anywhere hold too many of the flights that count.
 - **Flights.** A breach's flights are exactly those beyond the limit, in order of scheduled time and then of flight.
-- **Misnamed files.** A listed file is misnamed if and only if its name fits the rule above. Every report has a line for each such file of the latest listing, in order and in printable ASCII. A listing keeps no other name, except that it keeps the earlier ones if an airline's file in it had gone by the time of its look.
+- **Misnamed files.** A listed file is misnamed if and only if its name fits the rule above. Every report has a line for each such file of the latest listing, in order and in printable ASCII. A new listing replaces the earlier names if each airline's file in it is counted or held up, and otherwise it adds to them. That a rename never leaves a report silent about both names is only tested.
 - **Reports.** Each printed report has just those breaches, for the schedules that count at that moment and the limits that were given, and the number of windows that they're in. It has a line for each bad line and each file that's held up. The watcher prints one before it waits again, whenever a look at a file or a listing has changed anything.
 - **Exit status.** `--once` prints one report, with no time in it, and exits with 0 if that has no breach, bad line, held-up file or misnamed file, and otherwise with 1. If it fails on the way, it exits with 2.
 

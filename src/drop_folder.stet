@@ -37,11 +37,24 @@ pub type Names = Set<List<u8>>
 
 pub data Listing { airlines: Set<Airline> = Set(), misnamed: Names = Set() }
 
+// Whether the airline that a file is named for, if there is one, is listed.
+spec fn Listing.has_airline_of(self, name: [u8]) -> Bool {
+  every airline: Airline {
+    if system.escaped_name(name) == "{airline}.txt".bytes { @airlines.has(airline) }
+  }
+}
+
 pub fn list(folder: io.Folder) -> Listing {
   claim if succeeds {
     every name: List<u8> {
       result.misnamed.has(name)
         == (is_misnamed(name) and any file_names(_) returned found { found.has(name) })
+    }
+  }
+
+  claim if succeeds {
+    every file_names(_) returned found {
+      every name in found { result.has_airline_of(name) }
     }
   }
 
@@ -54,6 +67,8 @@ pub fn list(folder: io.Folder) -> Listing {
     invariant every each: List<u8> {
       listing.misnamed.has(each) == (is_misnamed(each) and names[..at].has(each))
     }
+
+    invariant every done in names[..at] { listing.has_airline_of(done) }
 
     if is_misnamed(name) { listing.misnamed.add(name) }
     if airline_of(system.decode_file_name(name)) is some(airline) { listing.airlines.add(airline) }
