@@ -13,15 +13,21 @@ None.
 7. No text that follows a carriage return in a comment is passed over silently.
 8. Every report lists just the misnamed files, and none of their flights counts.
 9. A file's bytes are read only while it's at rest, and never more than 1 MiB of them.
+10. If every offer is taken, and each movement with no free time is withdrawn, no window is over a limit.
+11. Only a movement that the same report names as beyond a limit has to move, and it's offered its nearest free time if it has one.
+12. When an airline takes one offer and nothing else changes, that line goes, and every other `Move` and `No free time` line stays as it was.
+13. Offers change no file, count, breach line or exit status, and aren't remembered.
 
 ## Other rules
-- Flights in the same minute are ordered by airline code, then flight number and its letter, then arrival before departure. That decides which of them is beyond a limit.
+- Flights in the same minute are ordered by airline code, then flight number and its letter, then arrival before departure. That decides which of them is beyond a limit, which has to move, and which gets its offer first.
 - A flight may arrive once and depart once. If a file repeats one, even at another time, the first line counts and the later one is a bad line.
 - Outside a comment, a carriage return counts as a space. A byte order mark is ignored, and a comment needn't be UTF-8.
 - Leading zeros don't make another flight: BA012 is BA12, and is reported so.
 - A `--quarter` limit may equal its `--hour` limit, but one above it is refused. A limit may be 0.
 - Only windows that lie within the day are reported, so the last hour starts at 23:00 and the last quarter at 23:45.
 - A window that's over several limits has a line for each, and counts once in "Windows over a limit". Hours come before quarters.
+- With `--offers 0`, every movement that has to move has no free time.
+- The log has a recheck's offers after its breaches, by time and then by flight, and not by airline.
 - A closed or renamed file is read at once. A removal takes effect once the name has been free for 250 ms, so that replacing a file doesn't give a report without it. An open or unreadable file is tried again that often.
 - A misnamed file's coming or going is reported after 250 ms, or in any report that comes sooner. A file that's renamed during a check may be in that one report under both names. One that's renamed twice during the first check may be under neither, and a running watcher then reports again.
 - Giving an airline's file a wrong name is a removal, so a report that comes within those 250 ms still counts the version that was read under the right name.
