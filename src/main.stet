@@ -6,6 +6,7 @@ import ./agenda { Agenda }
 import ./board { Board }
 import ./drop_folder
 import ./limits { Capacity, Limits }
+import ./movement { Minute }
 import ./outcome { are_breaches_on, cover_latest_listing, is_latest }
 import ./report
 import ./watcher
@@ -16,7 +17,7 @@ claim never uses Stdout except [io.write_stdout, cli.read, cli.report]
 
 claim before io.write_stdout(bytes) {
   any cli.read<Options>(_, _, _, _, _) returned options {
-    last report.render(_, shown, _, found) returned text
+    last report.render(_, shown, _, found, _) returned text
       and bytes == text.bytes
       and are_breaches_on(found, shown, Limits { hour: options.hour, quarter: options.quarter })
   }
@@ -49,10 +50,10 @@ claim before Board.update(_, airline, finding) {
 
 // The board starts empty, and is only ever what the latest update left.
 claim before Board.update(board, _, _) { is_latest(board) }
-claim before report.render(_, board, _, _) { is_latest(board) }
+claim before report.render(_, board, _, _, _) { is_latest(board) }
 
 // Every report has each misnamed file of the latest listing.
-claim before report.render(_, _, misnamed, _) { cover_latest_listing(misnamed) }
+claim before report.render(_, _, misnamed, _, _) { cover_latest_listing(misnamed) }
 
 // Watches the schedules in FOLDER, and reports every sixty or fifteen minutes that's over a limit.
 data Options {
@@ -60,12 +61,14 @@ data Options {
   hour: Capacity,     // the most arrivals, departures and movements in any sixty minutes
   quarter: Capacity,  // the most in any fifteen minutes
   once: Bool,         // check the folder once and exit, with 1 if anything is wrong
+  offers: Minute?,    // offer each flight that doesn't fit a free time, at most this far away
 } where is_no_looser(quarter, hour), "a --quarter limit can't be above its --hour limit"
 
 Options is cli.Cli {
   folder as "FOLDER"
   hour as "--hour ARR/DEP/TOTAL"
   quarter as "--quarter ARR/DEP/TOTAL"
+  offers as "--offers MINUTES"
 }
 
 fn is_no_looser(quarter: Capacity, hour: Capacity) -> Bool {
@@ -78,7 +81,7 @@ fn run(options: Options) -> u8 {
   // With --once, it prints one true report with no time, and gives 0 just if that has nothing wrong
   // in it.
   claim if succeeds and options.once {
-    any report.render(time, board, misnamed, found) returned text {
+    any report.render(time, board, misnamed, found, _) returned text {
       time is none
         and are_breaches_on(found, board, Limits { hour: options.hour, quarter: options.quarter })
         and io.printed() == text.bytes
@@ -89,10 +92,10 @@ fn run(options: Options) -> u8 {
 
   limits = Limits { hour: options.hour, quarter: options.quarter }
   if options.once {
-    return if watcher.check_once(options.folder.path(), limits) { 0 } else { 1 }
+    return if watcher.check_once(options.folder.path(), limits, options.offers) { 0 } else { 1 }
   }
 
-  watcher.watch(options.folder.path(), limits)
+  watcher.watch(options.folder.path(), limits, options.offers)
   0
 }
 

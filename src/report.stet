@@ -3,15 +3,23 @@ import ./board { Board }
 import ./breaches { Breach, is_in_order }
 import ./drop_folder { Holdup, Names, file_name }
 import ./flight { Airline }
-import ./movement { Movement }
+import ./movement { Movement, clock_time }
+import ./offers { Advice, Move }
 import ./schedule { BadLine, Schedule }
 
 // Each report is complete in itself. It repeats every problem with a file that's still there, so
 // that nobody takes a clean result to cover flights that weren't counted.
-pub fn render(time: Moment?, board: Board, misnamed: Names, found: [Breach]) -> Text {
+pub fn render(
+  time: Moment?,
+  board: Board,
+  misnamed: Names,
+  found: [Breach],
+  advice: Advice?,
+) -> Text {
   proved require is_in_order(found)
 
-  // It has a line for each problem and each breach, in order, and counts each window once.
+  // It has a line for each problem and each breach, in order, and counts each window once. Any
+  // advice comes last.
   claim result
     == (if time is some(now) { "Recheck at {now}\n".bytes } else { "".bytes })
       + "{counted_line(board)}\n".bytes
@@ -19,7 +27,9 @@ pub fn render(time: Moment?, board: Board, misnamed: Names, found: [Breach]) -> 
       + found.flat_map(breach => breach_text(breach) + ['\n'])
       + "Windows over a limit: ".bytes
       + decimal(windows_in(found))
-      + "\n\n".bytes
+      + "\n".bytes
+      + advice_lines(advice, board, misnamed).flat_map(line => line.bytes + ['\n'])
+      + "\n".bytes
 
   var report = if time is some(now) { "Recheck at {now}\n" } else { "" }
   report.add("{counted_line(board)}\n")
@@ -38,7 +48,9 @@ pub fn render(time: Moment?, board: Board, misnamed: Names, found: [Breach]) -> 
     report.add("{breach_line(breach)}\n")
   }
 
-  report.add("Windows over a limit: {count_windows(found)}\n\n")
+  report.add("Windows over a limit: {count_windows(found)}\n")
+  for line in advice_lines(advice, board, misnamed) { report.add("{line}\n") }
+  report.add("\n")
   report
 }
 
@@ -165,6 +177,26 @@ proof fn runs_are_windows(found: [Breach]) {
   claim found.chunks_by(breach => breach.window).size == windows_in(found)
 
   if found.size > 0 { runs_are_windows(found[1..]) }
+}
+
+// Coordinators write to one airline at a time. The sort keeps each airline's moves in order.
+fn advice_lines(advice: Advice?, board: Board, misnamed: Names) -> List<Text> {
+  Advice { reach, moves } = advice else return []
+  offered = moves.count(move => move.offer is not none)
+  var lines =
+    moves.sorted_by(move => move.movement.flight.airline).map(move => move_line(move, reach))
+  lines.push("Offers: {offered}, no free time: {moves.size - offered}")
+  if offered > 0 and (board.has_problems() or not misnamed.is_empty()) {
+    lines.push("These offers may clash with flights that aren't counted")
+  }
+
+  lines
+}
+
+fn move_line(move: Move, reach: Int) -> Text {
+  minute = move.offer else return "No free time for {move.movement} within {reach} min"
+  shift = minute - move.movement.minute
+  "Move {move.movement} to {clock_time(minute)} ({if shift > 0 { "+" } else { "" }}{shift} min)"
 }
 
 spec fn breach_text(breach: Breach) -> [u8] {

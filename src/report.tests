@@ -9,7 +9,7 @@ fn report_on(board: Board) -> Text {
     quarter: Capacity { arrivals: 1, departures: 1, total: 2 },
   }
 
-  render(Moment.epoch(), board, Set(), breaches.find(board.day(), limits))
+  render(Moment.epoch(), board, Set(), breaches.find(board.day(), limits), none)
 }
 
 fn Board.land(edit self, airline: Airline, contents: Str) {

@@ -11,6 +11,8 @@ import ./drop_folder { DropFolder, Names }
 import ./event_log
 import ./flight { Airline }
 import ./limits { Limits }
+import ./movement { Minute }
+import ./offers
 import ./outcome { are_breaches_on, cover_latest_listing, is_latest }
 import ./report
 
@@ -20,6 +22,8 @@ const patrol_time = 1s
 type Watcher {
   folder: DropFolder,
   limits: Limits,
+  // The furthest that an offer may move a movement. Without it, no offers are made.
+  reach: Minute? = none,
   board: Board = Board.new(),
   misnamed: Names = Set(),
   agenda: Agenda = Agenda.new(),
@@ -29,9 +33,9 @@ type Watcher {
 
 // Checks what's in the folder now. Returns true if every file counts in full and no window is over
 // a limit. The report has no time, so that the same folder always gives the same one.
-pub fn check_once(folder: Path, limits: Limits) -> Bool {
+pub fn check_once(folder: Path, limits: Limits, reach: Minute?) -> Bool {
   claim if succeeds {
-    any report.render(time, board, misnamed, found) returned text {
+    any report.render(time, board, misnamed, found, _) returned text {
       time is none
         and are_breaches_on(found, board, limits)
         and io.printed() == text.bytes
@@ -39,13 +43,13 @@ pub fn check_once(folder: Path, limits: Limits) -> Bool {
     }
   }
 
-  var watcher = Watcher { folder: DropFolder.at(folder), limits }
+  var watcher = Watcher { folder: DropFolder.at(folder), limits, reach }
   watcher.first_look()
   watcher.recheck(none) and not watcher.board.has_problems() and watcher.misnamed.is_empty()
 }
 
 // Checks what's in the folder now, and again whenever that changes.
-pub fn watch(folder: Path, limits: Limits) {
+pub fn watch(folder: Path, limits: Limits, reach: Minute?) {
   // It never waits for another change while it has news that it hasn't reported.
   claim before file_watch.TreeWatch.next_skipping(_, _) {
     after Board.update(_, _, _) returned true { io.write_stdout returned _ }
@@ -55,7 +59,7 @@ pub fn watch(folder: Path, limits: Limits) {
     after Watcher.list_misnamed(_) returned true { io.write_stdout returned _ }
   }
 
-  var watcher = Watcher { folder: DropFolder.at(folder), limits }
+  var watcher = Watcher { folder: DropFolder.at(folder), limits, reach }
 
   // The watch begins before the first listing, so that no file can land unseen between the two.
   var changes = file_watch.watch_tree_filtered(folder, [], is_subfolder)
@@ -258,7 +262,7 @@ spec fn follows_from(board: Board, first: Board) -> Bool {
 // Returns true if no window is over a limit.
 fn Watcher.recheck(self, time: Moment?) -> Bool {
   claim if succeeds {
-    any report.render(shown_time, board, misnamed, found) returned text {
+    any report.render(shown_time, board, misnamed, found, _) returned text {
       shown_time == time
         and identical(board, @board)
         and identical(misnamed, @misnamed)
@@ -270,7 +274,8 @@ fn Watcher.recheck(self, time: Moment?) -> Bool {
 
   day = @board.day()
   found = breaches.find(day, @limits)
+  advice = @reach.map(reach => offers.advise(day, @limits, reach))
   event_log.log_recheck(day.movements.size, found)
-  io.write_stdout(report.render(time, @board, @misnamed, found))
+  io.write_stdout(report.render(time, @board, @misnamed, found, advice))
   found.is_empty()
 }
