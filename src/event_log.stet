@@ -4,6 +4,8 @@ import system
 import ./breaches { Breach, is_in_order }
 import ./drop_folder { Finding, file_name }
 import ./flight { Airline }
+import ./movement { clock_time }
+import ./offers { Advice }
 import ./report
 
 pub fn log_finding(airline: Airline, finding: Finding) {
@@ -52,4 +54,15 @@ fn log_breach(breach: Breach) {
     [("window", "{breach.window}"), ("measure", "{breach.measure.name}"), ("flights", flights)],
     [("minutes", breach.window.span.minutes), ("count", breach.count()), ("limit", breach.limit)],
   )
+}
+
+pub fn log_advice(advice: Advice) {
+  for move in advice.moves {
+    movement: (LogLine, LogLine) = ("movement", "{move.movement}")
+    if move.offer is some(minute) {
+      logging.info("move offered", [movement, ("to", "{clock_time(minute)}")])
+    } else {
+      logging.log(:warn, "no free time", [movement], [("within_minutes", advice.reach)])
+    }
+  }
 }

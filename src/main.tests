@@ -1021,3 +1021,14 @@ test "a running watcher works the offers out afresh for each report" with scenar
     process.signal(:term)
   })
 }
+
+test "the log has each movement that has to move, after the breaches" with scenarios {
+  with_files([("drop/BA.txt", "00:00 ARR BA1\n00:01 ARR BA2\n00:02 ARR BA3\nEND\n")], () => {
+    plain = log_entries(run_command("drop {quarter_limits} --once").stderr)
+    expect log_entries(run_command("drop {quarter_limits} --once --offers 20").stderr)
+      == plain + [
+        `"level":"info","msg":"move offered","movement":"00:01 ARR BA2","to":"00:15"}`,
+        `"level":"warn","msg":"no free time","movement":"00:02 ARR BA3","within_minutes":20}`,
+      ]
+  })
+}

@@ -276,6 +276,7 @@ fn Watcher.recheck(self, time: Moment?) -> Bool {
   found = breaches.find(day, @limits)
   advice = @reach.map(reach => offers.advise(day, @limits, reach))
   event_log.log_recheck(day.movements.size, found)
+  if advice is some(given) { event_log.log_advice(given) }
   io.write_stdout(report.render(time, @board, @misnamed, found, advice))
   found.is_empty()
 }
