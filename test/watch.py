@@ -1,5 +1,6 @@
 #!/usr/bin/env python3
 """Runs the built program, $PROGRAM, on a real folder, and compares its reports with a slow model."""
+import functools
 import os
 import random
 import shutil
@@ -49,6 +50,41 @@ def expected_report(schedules, problems=()):
                         + ", ".join(map(line, held[limit:]))
                     )
     return lines + [f"Windows over a limit: {len(over)}"]
+
+
+def expected_advice(schedules, reach):
+    placed, full = {"ARR": [0] * 1440, "DEP": [0] * 1440}, set()
+
+    def place(minute, direction):
+        """Places a movement if it fits. A time that's once full stays so."""
+        if (minute, direction) in full:
+            return False
+        placed[direction][minute] += 1
+        for length, limits in LIMITS.items():
+            for start in range(max(minute - length + 1, 0), minute + 1):
+                counts = [sum(own[start : start + length]) for own in placed.values()]
+                if any(count > limit for count, limit in zip([*counts, sum(counts)], limits)):
+                    placed[direction][minute] -= 1
+                    full.add((minute, direction))
+                    return False
+        return True
+
+    @functools.cache
+    def marks_near(minute):
+        marks = [mark for mark in range(0, 1440, 5) if abs(mark - minute) <= reach]
+        return sorted(marks, key=lambda mark: (abs(mark - minute), -mark))
+
+    movements = sorted(each for own in schedules.values() for each in own)
+    lines, offered = [], 0
+    for each in [each for each in movements if not place(each[0], each[3])]:
+        to = next((mark for mark in marks_near(each[0]) if place(mark, each[3])), None)
+        if to is None:
+            lines.append((each[1], f"No free time for {line(each)} within {reach} min"))
+        else:
+            lines.append((each[1], f"Move {line(each)} to {clock(to)} ({to - each[0]:+} min)"))
+            offered += 1
+    lines.sort(key=lambda pair: pair[0])
+    return [text for _, text in lines] + [f"Offers: {offered}, no free time: {len(lines) - offered}"]
 
 
 def reports():
@@ -191,6 +227,30 @@ def the_largest_file():
     assert outcome.returncode == 0 and b"Movements counted: BA 58000\n" in outcome.stdout
 
 
+def check_offers(schedules, reach):
+    shutil.rmtree("drop")
+    os.mkdir("drop")
+    for airline, movements in schedules.items():
+        write(f"drop/{airline}.txt", contents(movements))
+    command = COMMAND + ["--once", "--offers", str(reach)]
+    outcome = subprocess.run(command, stdout=subprocess.PIPE, stderr=subprocess.DEVNULL, timeout=60)
+    advice = outcome.stdout.rpartition(b"Windows over a limit")[2].decode().split("\n")[1:-2]
+    assert outcome.returncode == 1 and advice == expected_advice(schedules, reach)
+
+
+def offers_on_a_busy_day():
+    for reach in [0, 20, 1439]:
+        check_offers({airline: schedule(airline, 300, "busy") for airline in AIRLINES}, reach)
+
+
+def offers_for_the_largest_file():
+    """Nearly every movement has to move, and has the whole day searched for it in vain."""
+    movements = schedule("BA", 58_800, "largest")
+    assert (1 << 20) - 2000 < len(contents(movements)) <= 1 << 20
+    check_offers({"BA": movements}, 1439)
+    check_offers({"BA": [(0, *each[1:]) for each in movements]}, 1439)
+
+
 def main():
     os.mkdir("drop")
     with open("reports", "w") as out, open("log", "w") as log:
@@ -211,6 +271,8 @@ def main():
         watcher.kill()
     a_day_far_beyond_any_airport()
     the_largest_file()
+    offers_on_a_busy_day()
+    offers_for_the_largest_file()
 
 
 main()
