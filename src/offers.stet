@@ -16,8 +16,8 @@ pub data Advice { reach: Minute, moves: List<Move> }
 pub fn advise(day: Day, limits: Limits, reach: Minute) -> Advice {
   var room = Room.new(limits), displaced = List<Movement>()
   for movement in day.movements {
-    if room.is_free(movement.minute, movement.direction) {
-      room.place(movement.minute, movement.direction)
+    if room.is_free(movement, movement.minute) {
+      room.place(movement, movement.minute)
     } else {
       displaced.push(movement)
     }
@@ -27,7 +27,7 @@ pub fn advise(day: Day, limits: Limits, reach: Minute) -> Advice {
   var moves = List<Move>()
   for movement in displaced {
     offer = nearest_free_time(room, movement, reach)
-    if offer is some(minute) { room.place(minute, movement.direction) }
+    if offer is some(minute) { room.place(movement, minute) }
     moves.push(Move { movement, offer })
   }
 
@@ -41,7 +41,7 @@ fn nearest_free_time(room: Room, movement: Movement, reach: Minute) -> Minute? {
     distance = (minute - movement.minute).abs()
 
     // The marks come in order, so the later of two that are equally near wins.
-    if distance <= furthest and room.is_free(minute, movement.direction) {
+    if distance <= furthest and room.is_free(movement, minute) {
       nearest = minute
       furthest = distance
     }
