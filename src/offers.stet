@@ -1,8 +1,10 @@
 // Works out which movements have to move, and offers each its nearest free time.
+part offer_rules
+
 import ./day { Day }
 import ./limits { Limits }
 import ./movement { Minute, Movement, minutes_per_day }
-import ./room { Room }
+import ./room { Room, fits, retimed }
 
 // Only the clock's five-minute marks are offered.
 const mark_gap = 5
@@ -14,8 +16,13 @@ pub data Move { movement: Movement, offer: Minute? }
 pub data Advice { reach: Minute, moves: List<Move> }
 
 pub fn advise(day: Day, limits: Limits, reach: Minute) -> Advice {
+  claim result.reach == reach and is_advice_for(result, day.movements, limits)
+
   var room = Room.new(limits), displaced = List<Movement>()
-  for movement in day.movements {
+  for at, movement in day.movements {
+    invariant room.limits == limits and room.placed == stayers(day.movements[..at], limits)
+    invariant displaced == movers(day.movements[..at], limits)
+
     if room.is_free(movement, movement.minute) {
       room.place(movement, movement.minute)
     } else {
@@ -25,7 +32,12 @@ pub fn advise(day: Day, limits: Limits, reach: Minute) -> Advice {
 
   // No offer is made until all who stay are known, or it could take a later flight's place.
   var moves = List<Move>()
-  for movement in displaced {
+  spec kept = stayers(day.movements, limits)
+  for at, movement in displaced {
+    invariant room.limits == limits and room.placed == kept + as_offered(moves)
+    invariant moves.map(move => move.movement) == displaced[..at]
+    invariant are_nearest(moves, kept, limits, reach)
+
     offer = nearest_free_time(room, movement, reach)
     if offer is some(minute) { room.place(movement, minute) }
     moves.push(Move { movement, offer })
@@ -35,8 +47,21 @@ pub fn advise(day: Day, limits: Limits, reach: Minute) -> Advice {
 }
 
 fn nearest_free_time(room: Room, movement: Movement, reach: Minute) -> Minute? {
+  claim is_nearest(Move { movement, offer: result }, room.placed, room.limits, reach)
+
   var nearest: Minute? = none, furthest: Int = reach
   for mark in 0..minutes_per_day / mark_gap {
+    invariant furthest == if nearest is some(best) { (best - movement.minute).abs() } else { reach }
+    invariant if nearest is some(best) {
+      best < mark * mark_gap and may_offer(movement, best, room.placed, room.limits, reach)
+    }
+
+    invariant every other: Minute {
+      if other < mark * mark_gap and may_offer(movement, other, room.placed, room.limits, reach) {
+        nearest is some(best) and is_no_worse(best, other, movement.minute)
+      }
+    }
+
     minute = mark * mark_gap
     distance = (minute - movement.minute).abs()
 
