@@ -7,7 +7,7 @@ import ./board { Board }
 import ./drop_folder
 import ./limits { Capacity, Limits }
 import ./movement { Minute }
-import ./outcome { are_breaches_on, cover_latest_listing, is_latest }
+import ./outcome { are_breaches_on, cover_latest_listing, is_advice_on, is_latest }
 import ./report
 import ./watcher
 
@@ -17,9 +17,15 @@ claim never uses Stdout except [io.write_stdout, cli.read, cli.report]
 
 claim before io.write_stdout(bytes) {
   any cli.read<Options>(_, _, _, _, _) returned options {
-    last report.render(_, shown, _, found, _) returned text
+    last report.render(_, shown, _, found, advice) returned text
       and bytes == text.bytes
       and are_breaches_on(found, shown, Limits { hour: options.hour, quarter: options.quarter })
+      and is_advice_on(
+        advice,
+        shown,
+        Limits { hour: options.hour, quarter: options.quarter },
+        options.offers,
+      )
   }
 }
 

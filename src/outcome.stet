@@ -5,13 +5,23 @@ import ./counts { Measure }
 import ./day { Day, Span, Window, held_by, is_measured }
 import ./drop_folder { Names }
 import ./limits { Limits, limit_on }
-import ./movement { Movement, minutes_per_day }
+import ./movement { Minute, Movement, minutes_per_day }
+import ./offers { Advice, is_advice_for }
 import ./schedule { has_no_repeats }
 
 // Whether these are just the breaches of the movements that count on the board.
 pub spec fn are_breaches_on(found: [Breach], board: Board, limits: Limits) -> Bool {
   any day: Day {
     board.is_listed_by(day.movements) and are_breaches_of(found, day.movements, limits)
+  }
+}
+
+// Whether there's advice just if a reach was given, and it's for the movements that count on the
+// board.
+pub spec fn is_advice_on(advice: Advice?, board: Board, limits: Limits, reach: Minute?) -> Bool {
+  given = advice else return reach is none
+  reach == given.reach and any day: Day {
+    board.is_listed_by(day.movements) and is_advice_for(given, day.movements, limits)
   }
 }
 

@@ -3,7 +3,7 @@ import ./board { Board }
 import ./breaches { Breach, is_in_order }
 import ./drop_folder { Holdup, Names, file_name }
 import ./flight { Airline }
-import ./movement { Movement, clock_time }
+import ./movement { Minute, Movement, clock_time }
 import ./offers { Advice, Move }
 import ./schedule { BadLine, Schedule }
 
@@ -49,7 +49,14 @@ pub fn render(
   }
 
   report.add("Windows over a limit: {count_windows(found)}\n")
-  for line in advice_lines(advice, board, misnamed) { report.add("{line}\n") }
+  spec body = report
+  ending = advice_lines(advice, board, misnamed)
+  for at, line in ending {
+    invariant report == body.bytes + ending[..at].flat_map(done => done.bytes + ['\n'])
+
+    report.add("{line}\n")
+  }
+
   report.add("\n")
   report
 }
@@ -179,12 +186,16 @@ proof fn runs_are_windows(found: [Breach]) {
   if found.size > 0 { runs_are_windows(found[1..]) }
 }
 
-// Coordinators write to one airline at a time. The sort keeps each airline's moves in order.
 fn advice_lines(advice: Advice?, board: Board, misnamed: Names) -> List<Text> {
+  claim if advice is some(given) {
+    are_lines_for(result, given, board.is_whole() and misnamed.size == 0)
+  } else {
+    result.size == 0
+  }
+
   Advice { reach, moves } = advice else return []
   offered = moves.count(move => move.offer is not none)
-  var lines =
-    moves.sorted_by(move => move.movement.flight.airline).map(move => move_line(move, reach))
+  var lines = by_airline(moves).map(move => move_line(move, reach))
   lines.push("Offers: {offered}, no free time: {moves.size - offered}")
   if offered > 0 and (board.has_problems() or not misnamed.is_empty()) {
     lines.push("These offers may clash with flights that aren't counted")
@@ -193,10 +204,53 @@ fn advice_lines(advice: Advice?, board: Board, misnamed: Names) -> List<Text> {
   lines
 }
 
-fn move_line(move: Move, reach: Int) -> Text {
+// Coordinators write to one airline at a time. Each airline's moves stay in the day's order.
+fn by_airline(moves: [Move]) -> List<Move> {
+  claim result.sorted(is_by_airline) and keeps_ties(result, moves, is_by_airline)
+
+  moves.sorted_by(move => move.movement.flight.airline)
+}
+
+spec fn is_by_airline(a: Move, b: Move) -> Bool {
+  a.movement.flight.airline < b.movement.flight.airline
+}
+
+fn move_line(move: Move, reach: Minute) -> Text {
+  claim result == move_text(move, reach)
+
   minute = move.offer else return "No free time for {move.movement} within {reach} min"
   shift = minute - move.movement.minute
-  "Move {move.movement} to {clock_time(minute)} ({if shift > 0 { "+" } else { "" }}{shift} min)"
+  "Move {move.movement} to {clock_time(minute)} ({if shift >= 0 { "+" } else { "" }}{shift} min)"
+}
+
+// A line for each move, then the totals, and then a warning if an offer may clash.
+spec fn are_lines_for(lines: [Text], advice: Advice, is_all_counted: Bool) -> Bool {
+  size = advice.moves.size
+  offered = advice.moves.count(move => move.offer is not none)
+  refused = advice.moves.count(move => move.offer is none)
+  may_clash = offered > 0 and not is_all_counted
+  lines.size == size + 1 + Int(may_clash)
+    and (every at, move in by_airline(advice.moves) { lines[at] == move_text(move, advice.reach) })
+    and lines[size]
+      == "Offers: ".bytes + decimal(offered) + ", no free time: ".bytes + decimal(refused)
+    and if may_clash {
+      lines[size + 1] == "These offers may clash with flights that aren't counted"
+    }
+}
+
+spec fn move_text(move: Move, reach: Minute) -> [u8] {
+  (shown, scheduled) = (movement_text(move.movement), move.movement.minute)
+  if move.offer is some(minute) {
+    shift = if minute >= scheduled {
+      "+".bytes + decimal(minute - scheduled)
+    } else {
+      "-".bytes + decimal(scheduled - minute)
+    }
+
+    "Move ".bytes + shown + " to ".bytes + time_text(minute) + " (".bytes + shift + " min)".bytes
+  } else {
+    "No free time for ".bytes + shown + " within ".bytes + decimal(reach) + " min".bytes
+  }
 }
 
 spec fn breach_text(breach: Breach) -> [u8] {

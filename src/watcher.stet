@@ -13,7 +13,7 @@ import ./flight { Airline }
 import ./limits { Limits }
 import ./movement { Minute }
 import ./offers
-import ./outcome { are_breaches_on, cover_latest_listing, is_latest }
+import ./outcome { are_breaches_on, cover_latest_listing, is_advice_on, is_latest }
 import ./report
 
 // How often to check for the changes that Linux doesn't report.
@@ -157,7 +157,9 @@ fn Watcher.catch_up(edit self) -> Bool {
 // airline's name, though that change hasn't been heard of yet. So each new file in the listing gets
 // a look at once.
 fn Watcher.list_misnamed(edit self) -> Bool {
-  claim identical(@limits, old @limits) and follows_from(@board, old @board)
+  claim identical(@limits, old @limits)
+    and @reach == old @reach
+    and follows_from(@board, old @board)
   claim if succeeds {
     result == (Board.update returned true or @misnamed != old @misnamed)
   }
@@ -199,7 +201,9 @@ fn Watcher.has_looked_at(self, folder: io.Folder, airline: Airline) -> Bool {
 
 // Returns whether there's anything new to report.
 fn Watcher.look_at_due_files(edit self) -> Bool {
-  claim identical(@limits, old @limits) and identical(@misnamed, old @misnamed)
+  claim identical(@limits, old @limits)
+    and @reach == old @reach
+    and identical(@misnamed, old @misnamed)
   claim if succeeds { result == Board.update returned true }
   claim if succeeds and not result {
     @board.schedules == old @board.schedules and @board.holdups == old @board.holdups
@@ -262,11 +266,12 @@ spec fn follows_from(board: Board, first: Board) -> Bool {
 // Returns true if no window is over a limit.
 fn Watcher.recheck(self, time: Moment?) -> Bool {
   claim if succeeds {
-    any report.render(shown_time, board, misnamed, found, _) returned text {
+    any report.render(shown_time, board, misnamed, found, advice) returned text {
       shown_time == time
         and identical(board, @board)
         and identical(misnamed, @misnamed)
         and are_breaches_on(found, board, @limits)
+        and is_advice_on(advice, board, @limits, @reach)
         and io.printed() == text.bytes
         and result == found.is_empty()
     }
