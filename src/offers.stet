@@ -1,10 +1,13 @@
 // Works out which movements have to move, and offers each its nearest free time.
-part offer_rules
+part offer_rules, proofs/sound_advice
 
-import ./day { Day }
-import ./limits { Limits }
+import ./breaches { Breach, are_breaches_of }
+import ./counts { Measure }
+import ./day { Day, Span, Window, held_by, is_held, is_measured }
+import ./limits { Limits, limit_on }
 import ./movement { Minute, Movement, minutes_per_day }
-import ./room { Room, fits, retimed }
+import ./room { Room, fits, load, retimed }
+import ./schedule { has_no_repeats }
 
 // Only the clock's five-minute marks are offered.
 const mark_gap = 5
