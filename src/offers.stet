@@ -1,9 +1,9 @@
 // Works out which movements have to move, and offers each its nearest free time.
-part offer_rules, proofs/sound_advice
+part offer_rules, proofs/sound_advice, proofs/steady_advice
 
 import ./breaches { Breach, are_breaches_of }
 import ./counts { Measure }
-import ./day { Day, Span, Window, held_by, is_held, is_measured }
+import ./day { Day, Span, Window, held_by, is_held, is_in_report_order, is_measured }
 import ./limits { Limits, limit_on }
 import ./movement { Minute, Movement, minutes_per_day }
 import ./room { Room, fits, load, retimed }
