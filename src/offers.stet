@@ -55,6 +55,8 @@ fn nearest_free_time(room: Room, movement: Movement, reach: Minute) -> Minute? {
   var nearest: Minute? = none, furthest: Int = reach
   for mark in 0..minutes_per_day / mark_gap {
     invariant furthest == if nearest is some(best) { (best - movement.minute).abs() } else { reach }
+
+    // The nearest so far may be offered, and no mark that's been passed is better.
     invariant if nearest is some(best) {
       best < mark * mark_gap and may_offer(movement, best, room.placed, room.limits, reach)
     }

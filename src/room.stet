@@ -114,8 +114,6 @@ fn Gauge.add(edit self, minute: Minute) {
 
   length = @span.minutes
   for start in max(minute - length + 1, 0)..min(minute + 1, @used.size) {
-    invariant marks_full_windows(@is_full, @used, length, @limit)
-
     @used[start] += 1
     if @used[start] == @limit {
       for inside in start..start + length { @is_full[inside] = true }

@@ -117,25 +117,9 @@ proof fn a_mover_is_beyond(movements: [Movement], limits: Limits, mover: Movemen
   spec earlier = movements[..movements.size - 1]
   if movers(earlier, limits).has(mover) {
     a_mover_is_beyond(earlier, limits, mover)
-    prove every window: Window {
-      every measure: Measure {
-        if is_beyond(mover, earlier, limits, window, measure) {
-          is_beyond(mover, movements, limits, window, measure)
-        }
-      }
-    }
   } else {
     // Those who stayed had used up some limit, and they all come before it.
     stayers_weigh_less(earlier, limits)
-    prove every window: Window {
-      every measure: Measure {
-        if is_held(mover, window, measure)
-            and load(stayers(earlier, limits), window, measure)
-              >= limit_on(limits, window.span, measure) {
-          is_beyond(mover, movements, limits, window, measure)
-        }
-      }
-    }
   }
 }
 

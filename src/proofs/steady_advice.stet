@@ -83,16 +83,12 @@ proof fn days_agree(movements: [Movement], later: [Movement], mover: Movement, m
   claim apart_from(later, retimed(mover, minute)) == apart_from(movements, mover)
 
   spec moved = retimed(mover, minute)
-  prove if movements.has(moved) { moved == mover }
   same_members_sorted(apart_from(later, moved), apart_from(movements, mover), sorts_before)
 }
 
 proof fn apart_is_without(movements: [Movement], at: Int) {
   require are_distinct(movements), 0 <= at < movements.size
   claim apart_from(movements, movements[at]) == movements.without(at)
-
-  filter_all(movements[..at], each => each != movements[at])
-  filter_all(movements[at + 1..], each => each != movements[at])
 }
 
 proof fn nobody_comes_twice(movements: [Movement], limits: Limits) {
@@ -137,7 +133,6 @@ proof fn adding_one_that_fits(movements: [Movement], moved: Movement, limits: Li
     == others + if last != moved and fits(last, others, limits) { [last] } else { [] }
   prove keeps_limits(others + [moved], limits)
   adding_one_that_fits(earlier, moved, limits)
-  prove movements.has(moved) == (earlier.has(moved) or last == moved)
   prove if last == moved { not earlier.has(moved) }
   if last != moved and fits(last, others, limits) {
     fits_beside(last, others, moved, stayers(earlier, limits), earlier.has(moved), limits)
@@ -158,13 +153,6 @@ proof fn fits_beside(
   require keeps_limits(others + [movement] + [moved], limits)
   require weighs_as(kept, others, if has_moved { [moved] } else { [] })
   claim fits(movement, kept, limits)
-
-  prove every window: Window {
-    every measure: Measure {
-      load(others + [movement] + [moved], window, measure)
-        >= load(kept, window, measure) + Int(is_held(movement, window, measure))
-    }
-  }
 }
 
 proof fn offered_without(moves: [Move], at: Int, moved: Movement) {
@@ -173,10 +161,7 @@ proof fn offered_without(moves: [Move], at: Int, moved: Movement) {
   claim weighs_as(as_offered(moves), as_offered(moves.without(at)), [moved])
 
   spec earlier = moves[..moves.size - 1]
-  if at < earlier.size {
-    offered_without(earlier, at, moved)
-    prove moves.without(at) == earlier.without(at) + [moves[earlier.size]]
-  }
+  if at < earlier.size { offered_without(earlier, at, moved) }
 }
 
 // An offer that was made earlier left room for this one, and a later one has counted it already.
@@ -244,7 +229,5 @@ proof fn nearest_is_unique(a: [Move], b: [Move], kept: [Movement], limits: Limit
 
   if a.size > 0 {
     nearest_is_unique(a[..a.size - 1], b[..b.size - 1], kept, limits, reach)
-    prove a[a.size - 1].movement == b[b.size - 1].movement
-    prove a[a.size - 1].offer == b[b.size - 1].offer
   }
 }
