@@ -26,7 +26,7 @@ None.
 - A `--quarter` limit may equal its `--hour` limit, but one above it is refused. A limit may be 0.
 - Only windows that lie within the day are reported, so the last hour starts at 23:00 and the last quarter at 23:45.
 - A window that's over several limits has a line for each, and counts once in "Windows over a limit". Hours come before quarters.
-- With `--offers 0`, every movement that has to move has no free time.
+- `--offers` takes a sign and leading zeros, so `+05` is 5. With `--offers 0`, every movement that has to move has no free time.
 - The log has a recheck's offers after its breaches, by time and then by flight, and not by airline.
 - A closed or renamed file is read at once. A removal takes effect once the name has been free for 250 ms, so that replacing a file doesn't give a report without it. An open or unreadable file is tried again that often.
 - A misnamed file's coming or going is reported after 250 ms, or in any report that comes sooner. A file that's renamed during a check may be in that one report under both names. One that's renamed twice during the first check may be under neither, and a running watcher then reports again.

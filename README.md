@@ -22,7 +22,23 @@ Watches a folder where airlines drop their schedules for a day. Whenever a compl
 
 A window starts at every minute, so each fifteen minutes is checked against its own limit and as part of every hour that encloses it. A window's earliest flights use up its limit, and the rest are beyond it.
 
-Standard error gets a log in JSON lines, with each file, bad line, recheck and breach. With `--once` it prints one report, without the `Recheck at` line, so that the same folder gives the same report. The log has the time. It then exits with 0 if all is well, or with 1 for a breach, a bad line, a misnamed file or a schedule that it couldn't use. It exits with 2 for a wrong option, or if it can't read the folder or write its report. It also does so if the folder is moved, or its path comes to lead to another one, so restart it when you point a link at the next day's folder.
+Standard error gets a log in JSON lines, with each file, bad line, recheck and breach, and with `--offers` each movement that has to move. With `--once` it prints one report, without the `Recheck at` line, so that the same folder gives the same report. The log has the time. It then exits with 0 if all is well, or with 1 for a breach, a bad line, a misnamed file or a schedule that it couldn't use. It exits with 2 for a wrong option, or if it can't read the folder or write its report. It also does so if the folder is moved, or its path comes to lead to another one, so restart it when you point a link at the next day's folder.
+
+## Offers
+
+With `--offers MINUTES`, each report also says which movements have to move, and offers each its nearest free time. MINUTES is the furthest that one may be moved, from 0 to 1439. With `--offers 30`, the report above ends:
+
+    Windows over a limit: 2
+    Move 07:58 ARR LH1 to 08:00 (+2 min)
+    Offers: 1, no free time: 0
+    These offers may clash with flights that aren't counted
+
+With `--offers 1`, it has `No free time for 07:58 ARR LH1 within 1 min` instead. The lines go by airline code, and then by time and flight. The warning comes if there's an offer and also a held-up file, a misnamed file or, as here, a bad line.
+
+- **Who has to move.** The movements are taken by time, and then by flight. Each keeps its time if it puts no window over a limit, with those that have kept theirs so far. So a flight that's beyond a limit may stay, because an earlier one moves.
+- **Where to.** The others are then taken in the same order. A time is free if the movement fits there with all who stay and the offers made so far. Only the five-minute marks from 00:00 to 23:55 are offered, and the later of two that are equally near. A movement with no free time takes up no room.
+
+Offers are only advice. They change no file, count, breach line or exit status, and each report works them out afresh.
 
 ## Schedule files
 
@@ -45,6 +61,8 @@ Run the watcher on the machine whose disk holds the folder, since Linux doesn't 
 - A bad line doesn't void its file. The other lines count, and every report lists the bad one until it's mended.
 - Another user's file waits for its close for as long as it takes, and the report shows it as still being written.
 - Two codes are two airlines, so an airline must send under just one. A flight that's in both `BA.txt` and `BAW.txt` counts twice.
+- The files don't say which aircraft flies what, so each movement is placed on its own, even where one flight both arrives and departs. An offer may put its departure before its arrival.
+- The offers aren't always the fewest possible moves.
 
 ## What's proved
 
@@ -58,6 +76,8 @@ For any files and any limits:
 - **Flights.** A breach's flights are exactly those beyond the limit, in order of scheduled time and then of flight.
 - **Misnamed files.** A listed file is misnamed if and only if its name fits the rule above. Every report has a line for each such file of the latest listing, in order and in printable ASCII. A new listing replaces the earlier names if each airline's file in it is counted or held up, and otherwise it adds to them. That a rename never leaves a report silent about both names is only tested.
 - **Reports.** Each printed report has just those breaches, for the schedules that count at that moment and the limits that were given, and the number of windows that they're in. It has a line for each bad line and each file that's held up. The watcher prints one before it waits again, whenever a look at a file or a listing has changed anything.
+- **Offers.** With `--offers`, each printed report has a line for just the movements that have to move, by the rules above, with the nearest free time of each that has one. The lines are in order, and the totals and the warning are right. Without it, there are no such lines.
+- **Taking offers.** If every offer is taken and each movement with no free time is withdrawn, no sixty or fifteen minutes anywhere hold too many. Only a movement that's named as beyond a limit has to move. If one movement goes to its offered time and the rest stay as they are, its line goes, and every other movement keeps its offer or still has none.
 - **Exit status.** `--once` prints one report, with no time in it, and exits with 0 if that has no breach, bad line, held-up file or misnamed file, and otherwise with 1. If it fails on the way, it exits with 2.
 
 The proofs stop at what Linux says about a file. For another user's file, "no writer" is a guess from the changes that the watcher has seen. They can't tell a whole file from a mixture that ends with an old `END`, or from a file that's cut just after a bad line's `END`.
@@ -68,6 +88,6 @@ A few indexes and lookups are checked at run time, where only a bug could make t
 
 ## What's only tested
 
-Besides those, matching options to their names, refusing a wrong option, the reason that's given for a bad line or a held-up file, the order of those lines, the "Movements counted" line, and the log.
+Besides those, matching options to their names, refusing a wrong option, the reason that's given for a bad line or a held-up file, the order of those lines, the "Movements counted" line, the log, and how long the offers take.
 
-The tests compare the breaches with a slow model, and the whole report with a model while three airlines write, rename, link, remove and abandon their files at once. They change a file during its read, rename one at each point of a check, and draw misnamed files and mixed line ends. They run the real program while six airlines write at once, a writer dies, a file is renamed to and fro, and the kernel drops events. Another user's files are only tested on a simulated disk.
+The tests compare the breaches and the offers with slow models, and the whole report with a model while three airlines write, rename, link, remove and abandon their files at once. They change a file during its read, rename one at each point of a check, and draw misnamed files and mixed line ends. They run the real program while six airlines write at once, a writer dies, a file is renamed to and fro, and the kernel drops events. They check its offers for a full file of 1 MiB. Another user's files are only tested on a simulated disk.
