@@ -1,7 +1,7 @@
 # Notes
 
 ## Open questions
-None.
+- Should a comment at the end of a line be ignored even if it has text after a carriage return? The ticket for such comments lets them hold any text, but an editor shows that text as a line of its own, which may be a flight. So rule 7 is kept: the line is bad, and if it's the closing `END`, the file is held up.
 
 ## Rules that must always hold
 1. A window is reported if and only if its arrivals, departures or total exceed its limit. That goes for every sixty minutes and every fifteen, whichever minute they start at.
@@ -17,11 +17,16 @@ None.
 11. Only a movement that the same report names as beyond a limit has to move, and it's offered its nearest free time if it has one.
 12. When an airline takes one offer and nothing else changes, that line goes, and every other `Move` and `No free time` line stays as it was.
 13. Offers change no file, count, breach line or exit status, and aren't remembered.
+14. A flight that's only mentioned in a comment never counts.
+15. A comment never hides a mistake that comes before it: the line is still listed, under its own number.
 
 ## Other rules
 - Flights in the same minute are ordered by airline code, then flight number and its letter, then arrival before departure. That decides which of them is beyond a limit, which has to move, and which gets its offer first.
 - A flight may arrive once and depart once. If a file repeats one, even at another time, the first line counts and the later one is a bad line.
-- Outside a comment, a carriage return counts as a space. A byte order mark is ignored, and a comment needn't be UTF-8.
+- Outside a comment, a carriage return counts as a space. A byte order mark is ignored.
+- If a line has a mistake before its comment, and also text after a carriage return in it, it's listed once, for that mistake.
+- A flight whose line is bad only for its comment isn't counted, so a later line with that flight and direction isn't a repeat.
+- A NUL byte holds a file up even if it's in a comment, since it may be a gap where flights belong.
 - Leading zeros don't make another flight: BA012 is BA12, and is reported so.
 - A `--quarter` limit may equal its `--hour` limit, but one above it is refused. A limit may be 0.
 - Only windows that lie within the day are reported, so the last hour starts at 23:00 and the last quarter at 23:45.
