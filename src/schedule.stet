@@ -41,8 +41,9 @@ pub spec fn has_no_repeats(movements: [Movement]) -> Bool {
   }
 }
 
-// A comment that hides nothing is a blank line too.
-type Line = blank | end | movement(Movement) | bad(Problem)
+// A line with only a comment that hides nothing is blank too. A movement is spoiled if its comment
+// hides text. It never counts, but is listed for its own mistake if it has one.
+type Line = blank | end | movement(Movement) | spoiled(Movement) | bad(Problem)
 
 // Returns none unless the file ends with END. A writer that dies closes its file just as one that
 // finishes does, so only the contents can show that it's whole. It's also none if the file has a
@@ -118,8 +119,9 @@ fn collect(airline: Airline, lines: [Line]) -> Schedule {
       :blank => continue
       :end => :early_end
       :bad(found) => found
-      :movement(each) if each.flight.airline != airline => :other_airline
-      :movement(each) if seen.has((each.flight, each.direction)) => :repeated
+      :movement(each) | :spoiled(each) if each.flight.airline != airline => :other_airline
+      :movement(each) | :spoiled(each) if seen.has((each.flight, each.direction)) => :repeated
+      :spoiled(_) => :hidden_text
       :movement(each) => {
         seen.add((each.flight, each.direction))
         movements.push(each)
@@ -141,12 +143,30 @@ fn parse_line(bytes: [u8]) -> Line {
     if spells(bytes, each) { result == :movement(each) }
   }
 
-  trimmed = bytes.trim()
-  if trimmed.is_empty() { return :blank }
-  if trimmed.starts_with("#") {
-    return if trimmed.has('\r') { :bad(:hidden_text) } else { :blank }
+  hash = bytes.find_or_end('#')
+  entry = parse_entry(bytes[..hash])
+  if not bytes[hash..].trim().has('\r') { return entry }
+
+  // The comment hides text, so the line is bad. A mistake before the comment keeps its own reason.
+  match entry {
+    :blank => :bad(:hidden_text)
+    :end => :bad(:early_end)  // It can't close the file, so it's only listed if a later END does.
+    :movement(each) => :spoiled(each)
+    else => entry
+  }
+}
+
+// Reads what comes before a line's comment.
+fn parse_entry(bytes: [u8]) -> Line {
+  claim (result is :blank) == (bytes.trim().size == 0)
+  claim (result is :end) == (bytes.trim() == "END".bytes)
+  claim if result is :movement(each) { spells_entry(bytes, each) }
+  claim every each: Movement {
+    if spells_entry(bytes, each) { result == :movement(each) }
   }
 
+  trimmed = bytes.trim()
+  if trimmed.is_empty() { return :blank }
   if trimmed == "END" { return :end }
 
   text = trimmed.utf8() else return :bad(:not_utf8)

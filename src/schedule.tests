@@ -28,6 +28,7 @@ table Mistake | line: Str           | problem: Problem {
   end         | "END"               | :early_end
   hidden      | "#\r07:05 ARR BA2"  | :hidden_text
   two_notes   | "# one\r# two"      | :hidden_text
+  spoiled     | "07:05 ARR BA2#\rx" | :hidden_text
 }
 
 test "a bad line is reported by its number, and the others still count" {
@@ -35,6 +36,29 @@ test "a bad line is reported by its number, and the others still count" {
   schedule = parsed("# Monday\n06:00 ARR BA1\n\n{mistake.line}\n08:00 DEP BA3\nEND\n")
   expect schedule.bad_lines == [BadLine { number: 4, problem: mistake.problem }]
   expect shown(schedule) == ["06:00 ARR BA1", "08:00 DEP BA3"]
+}
+
+test "a bad line keeps its number and its reason, whatever its comment holds" {
+  mistake = each(Mistake.all)
+  comment = each("#", " # BA2", "# END", " # was\r07:05 ARR BA4")
+  schedule = parsed("06:00 ARR BA1\n{mistake.line}{comment}\n08:00 DEP BA3\nEND\n")
+  expect schedule.bad_lines == [BadLine { number: 2, problem: mistake.problem }]
+  expect shown(schedule) == ["06:00 ARR BA1", "08:00 DEP BA3"]
+}
+
+test "a comment at the end of a line needn't be UTF-8" {
+  schedule = parsed(concat(["06:00 ARR BA1 # caf", [0xe9], "\nEND#", [0xff]]))
+  expect shown(schedule) == ["06:00 ARR BA1"] and schedule.bad_lines.is_empty()
+}
+
+test "a NUL byte holds a file up even in a comment" {
+  expect parse("BA", concat(["06:00 ARR BA1 # A3", [0], "\nEND"])) is none
+}
+
+test "a flight that its comment spoils doesn't make a later line a repeat" {
+  schedule = parsed("06:00 ARR BA1 # was\r05:00\n07:00 ARR BA1\nEND")
+  expect schedule.bad_lines == [BadLine { number: 1, problem: :hidden_text }]
+  expect shown(schedule) == ["07:00 ARR BA1"]
 }
 
 test "bytes that aren't UTF-8 spoil only their own line" {

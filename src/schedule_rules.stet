@@ -29,11 +29,14 @@ pub spec fn lines_of(contents: [u8]) -> List<List<u8>> {
   }
 }
 
-// The only lines that may be passed over are those with just spaces, and comments that hide
-// nothing.
-spec fn is_blank(line: [u8]) -> Bool {
-  line.trim().size == 0 or (line.trim()[0] == '#' and not goes_on_after_return(line.trim()))
-}
+// A line's comment runs from its first # to its end, and its entry is what comes before that.
+spec fn entry_of(line: [u8]) -> [u8] { line[..line.find('#') else line.size] }
+
+spec fn hides_text(line: [u8]) -> Bool { goes_on_after_return(line[entry_of(line).size..]) }
+
+// The only lines that may be passed over are those with just spaces, and perhaps a comment that
+// hides nothing.
+spec fn is_blank(line: [u8]) -> Bool { entry_of(line).trim().size == 0 and not hides_text(line) }
 
 // Whether anything but white space follows a carriage return, where an editor starts a new line.
 spec fn goes_on_after_return(text: [u8]) -> Bool {
@@ -42,7 +45,9 @@ spec fn goes_on_after_return(text: [u8]) -> Bool {
   }
 }
 
-spec fn is_end(line: [u8]) -> Bool { line.trim() == "END".bytes }
+spec fn is_end(line: [u8]) -> Bool {
+  entry_of(line).trim() == "END".bytes and not hides_text(line)
+}
 
 spec fn is_last_end(lines: [List<u8>], at: Int) -> Bool {
   0 <= at < lines.size
@@ -75,11 +80,15 @@ spec fn is_listed(bad_lines: [BadLine], number: Int) -> Bool {
   any bad in bad_lines { bad.number == number }
 }
 
-// Whether a line is UTF-8, and has the movement's time, direction and flight, and nothing else.
 pub spec fn spells(line: [u8], movement: Movement) -> Bool {
-  words = line.trim().word_list()
+  spells_entry(entry_of(line), movement) and not hides_text(line)
+}
+
+// Whether an entry is UTF-8, and has the movement's time, direction and flight, and nothing else.
+spec fn spells_entry(entry: [u8], movement: Movement) -> Bool {
+  words = entry.trim().word_list()
   code = if movement.direction is :arrival { "ARR" } else { "DEP" }
-  is_utf8(line.trim())
+  is_utf8(entry.trim())
     and words.size == 3
     and spells_time(words[0], movement.minute)
     and words[1] == code.bytes
