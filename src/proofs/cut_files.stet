@@ -27,17 +27,8 @@ proof fn cut_keeps_good_lines(airline: Airline, contents: [u8], size: Int) {
   }
 
   prove is_cut_of(part, whole)
-  prove every last in 0..part.size {
-    if is_last_end(part, last) {
-      every each: Movement {
-        every at: Int {
-          is_good(part, at, airline, each) == is_good(whole, at, airline, each)
-        }
-      }
-    }
-  } by {
-    cut_after_end(part, whole, last, airline)
-  }
+  last = range_list(0, part.size).find_where(at => is_last_end(part, at)) else return
+  cut_after_end(part, whole, last, airline)
 }
 
 // Whether `part` has the first lines of `whole`, the last of them perhaps cut short.
@@ -69,16 +60,14 @@ proof fn cut_after_end(part: [List<u8>], whole: [List<u8>], last: Int, airline: 
     }
   }
 
-  // The line that was cut to END begins with E, and a movement begins with a digit. It isn't a bad
+  // The entry that was cut to END begins with E, and a movement begins with a digit. It isn't a bad
   // line either, so it's the whole file's closing END.
-  cut_keeps_first_letter(part[last], whole[last])
-  prove every at in 0..whole.size {
-    every each: Movement {
-      if spells(whole[at], each) {
-        whole[at].trim().size > 0 and '0' <= whole[at].trim()[0] <= '9'
-      }
-    }
+  cut_keeps_first_letter(entry_of(part[last]), entry_of(whole[last]))
+  prove every each: Movement {
+    if spells(whole[last], each) { '0' <= entry_of(whole[last]).trim()[0] <= '9' }
   }
+
+  prove is_last_end(whole, last)
 }
 
 proof fn cut_keeps_first_letter(part: [u8], whole: [u8]) {
