@@ -1,5 +1,5 @@
 // Reads one airline's schedule file.
-part schedule_rules, proofs/cut_files
+part schedule_rules, proofs/comments, proofs/cut_files
 
 import time
 import ./flight { Airline, Flight, spells_flight }

@@ -92,7 +92,7 @@ test "damage to a file never loses a line silently" (position: u8, byte: u8) {
 }
 
 // A line as an editor shows it, and what ends it.
-type Row = flight | comment | spaces | end
+type Row = flight | commented_flight | comment | spaces | end | commented_end
 
 table LineEnd | text: Str {
   lf          | "\n"
@@ -107,14 +107,17 @@ test "each flight that an editor shows is counted or reported, whatever ends the
 ) {
   var contents = "", flights = List<(Text, Int)>()
   for at, (row, line_end) in rows {
+    flight = "07:00 ARR BA{at}"
     text = match row {
-      :flight => "07:00 ARR BA{at}"
+      :flight => flight
+      :commented_flight => "{flight} # note"
       :comment => "# note"
       :spaces => " \t"
       :end => "END"
+      :commented_end => "END # note"
     }
 
-    if row is :flight { flights.push((text, contents.count("\n") + 1)) }
+    if row is :flight | :commented_flight { flights.push((flight, contents.count("\n") + 1)) }
     contents.add("{text}{line_end.text}")
   }
 
@@ -123,4 +126,49 @@ test "each flight that an editor shows is counted or reported, whatever ends the
       expect shown(schedule).has(flight) or schedule.bad_lines.any(bad => bad.number == number)
     }
   }
+}
+
+// What may come before a comment, and pieces of what may be in one.
+table Entry   | text: Str {
+  nothing     | ""
+  arrival     | "07:00 ARR BA1"
+  departure   | " 08:00 DEP BA1\r"
+  retimed     | "09:00 ARR BA01 "
+  lufthansa   | "07:00 ARR LH1"
+  midnight    | "24:00 ARR BA2"
+  short       | "07:00 ARR "
+  end         | "END"
+  half_an_end | "EN"
+}
+
+type Piece = entry(Entry) | hash | byte(u8)
+
+// These are the only bytes that mean something in a comment, and they have tests of their own.
+const special_bytes = ascii_set("\u{0}\r\n")
+
+fn comment_of(pieces: [Piece]) -> List<u8> {
+  var comment: List<u8> = ['#']
+  for piece in pieces {
+    match piece {
+      :entry(entry) => comment.extend(entry.text)
+      :hash => comment.push('#')
+      :byte(byte) => comment.push(byte)
+    }
+  }
+
+  comment.filter(byte => not special_bytes.has(byte))
+}
+
+test "a file is read just as it would be without its comments" (
+  rows: List<(Entry, List<Piece>?, Bool)>,
+) {
+  var plain = "", commented = List<u8>()
+  for (entry, pieces, has_return) in rows {
+    line_end = if has_return { "\r\n" } else { "\n" }
+    plain.add("{entry.text}{line_end}")
+    commented.extend(concat([entry.text, pieces.map(each => comment_of(each)) else [], line_end]))
+  }
+
+  expect parse("BA", commented) == parse("BA", plain)
+  expect parsed(concat([commented, "END"])) == parsed("{plain}END")
 }
