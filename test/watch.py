@@ -227,6 +227,19 @@ def the_largest_file():
     assert outcome.returncode == 0 and b"Movements counted: BA 58000\n" in outcome.stdout
 
 
+def the_largest_files_with_comments():
+    """One has a comment on every line, and the other is nearly all one comment."""
+    os.mkdir("comments")
+    many = contents(schedule("BA", 29_800, "largest")).replace("\n", " # 07:00 ARR BA1\r\n")
+    assert (1 << 20) - 20_000 < len(many) <= 1 << 20
+    write("comments/BA.txt", many)
+    write("comments/LH.txt", "07:00 ARR LH1\nEND".ljust(1 << 20, "#"))
+    limits = ["--hour", "9000/9000/9000", "--quarter", "9000/9000/9000"]
+    outcome = subprocess.run([COMMAND[0], "comments", *limits, "--once"], capture_output=True)
+    assert outcome.returncode == 0
+    assert outcome.stdout == b"Movements counted: BA 29800, LH 1\nWindows over a limit: 0\n\n"
+
+
 def check_offers(schedules, reach):
     shutil.rmtree("drop")
     os.mkdir("drop")
@@ -271,6 +284,7 @@ def main():
         watcher.kill()
     a_day_far_beyond_any_airport()
     the_largest_file()
+    the_largest_files_with_comments()
     offers_on_a_busy_day()
     offers_for_the_largest_file()
 
