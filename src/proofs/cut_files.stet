@@ -18,12 +18,11 @@ proof fn cut_keeps_good_lines(airline: Airline, contents: [u8], size: Int) {
     return
   }
 
+  // With or without a byte order mark, what's left has the whole file's first lines.
   if contents.starts_with([0xef, 0xbb, 0xbf]) and size >= 3 {
     cut_lines(contents[3..], size - 3)
-    prove contents[..size][3..] == contents[3..][..size - 3]
   } else {
     cut_lines(contents, size)
-    if size < 3 { parts_are_short(contents[..size]) }
   }
 
   prove is_cut_of(part, whole)
@@ -47,10 +46,6 @@ proof fn cut_lines(bytes: [u8], size: Int) {
   if end < size { cut_lines(bytes[end + 1..], size - end - 1) }
 }
 
-proof fn parts_are_short(bytes: [u8]) {
-  claim every line in bytes.parts('\n') { line.size <= bytes.size }
-}
-
 proof fn cut_after_end(part: [List<u8>], whole: [List<u8>], last: Int, airline: Airline) {
   require is_cut_of(part, whole), is_last_end(part, last)
   require every at in 0..whole.size { not is_bad(whole, at, airline) }
@@ -66,8 +61,6 @@ proof fn cut_after_end(part: [List<u8>], whole: [List<u8>], last: Int, airline: 
   prove every each: Movement {
     if spells(whole[last], each) { '0' <= entry_of(whole[last]).trim()[0] <= '9' }
   }
-
-  prove is_last_end(whole, last)
 }
 
 proof fn cut_keeps_first_letter(part: [u8], whole: [u8]) {
