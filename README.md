@@ -44,8 +44,10 @@ Offers are only advice. They change no file, count, breach line or exit status, 
 
 - A file is named for its airline's IATA or ICAO code, in capitals: `BA.txt`, `U2.txt`, `RYR.txt`. Removing a file withdraws its movements.
 - A file is misnamed if its name ends in `.txt`, in any mix of capitals, doesn't begin with a dot, and isn't an airline's. A subfolder never is. It's never read, but every report has a line such as `Misnamed file, not counted: lh.txt`. These come between the bad lines and the breaches, in the order of the names' bytes, with `?` for each byte that isn't printable ASCII.
-- Each line is `HH:MM`, `ARR` or `DEP`, and one of that airline's flights, in any order of time. Blank lines and lines that begin with `#` are allowed.
-- Only a line feed ends a line, or counts in its number. A comment with anything but white space after a carriage return is a bad line, since an editor shows that as a line of its own. After `END`, it holds the file up, as any bad line there does.
+- Each line is `HH:MM`, `ARR` or `DEP`, and one of that airline's flights, in any order of time. Blank lines are allowed.
+- A comment runs from a line's first `#` to its end. It may have a line of its own or end any line, as in `08:00 ARR LH1 # was 07:58` or `END # 1 movement`. It needs no space before it, so `BA1#2` is flight BA1. It may be empty, needn't be UTF-8, and isn't shown in the report or the log.
+- What comes before the `#` is judged as it would be without the comment, so `07:00 ARR # BA2` is a bad line. A flight or an `END` inside a comment is only text.
+- Only a line feed ends a line, or counts in its number. A comment with anything but white space after a carriage return makes its whole line bad, since an editor shows that text as a line of its own. On the closing `END` or after it, that holds the file up.
 - A file can be up to 1 MiB, which is room for over 50,000 movements. A larger one can't be read.
 - The last line is `END`. While a file lacks it, is open for writing or can't be read, the airline's last complete version counts, and the report says so. The same goes for a file with a NUL byte, which is what a gap in an upload looks like. So save it as ASCII or UTF-8, and not as UTF-16.
 
@@ -69,8 +71,9 @@ Run the watcher on the machine whose disk holds the folder, since Linux doesn't 
 For any files and any limits:
 
 - **Reading.** A file is used only if it had no writer just before its read and just after it, and had the same size, time and identity at both. Nothing else reads a file's bytes, only airlines' files are read, and no read takes more than 1 MiB.
-- **Whole files.** Such a file gives a schedule if and only if its last line, apart from blank lines and comments, is `END`, and it has no NUL byte. If a file with no bad lines is cut short or has gaps anywhere, what's left is refused, or still has all of its flights.
-- **Lines.** A line counts, as the movement that it spells, if and only if it's well formed, is that airline's and doesn't repeat an earlier line's flight and direction. Every other line is listed as bad under its own number, except for blank lines, comments and the closing `END`. Here and above, a comment with anything but white space after a carriage return is a bad line, and not a comment. No good line is listed.
+- **Whole files.** Such a file gives a schedule if and only if its last line, apart from blank lines and comments, is `END`, with or without a comment, and it has no NUL byte. If a file with no bad lines is cut short or has gaps anywhere, what's left is refused, or still has all of its flights.
+- **Lines.** A line counts, as the movement that it spells, if and only if what comes before any comment is well formed, is that airline's and doesn't repeat the flight and direction of an earlier line that counts. Every other line is listed as bad under its own number, except for blank lines, lines with only a comment and the closing `END`. Here and above, a comment with anything but white space after a carriage return makes its line a bad one, whatever comes before it. No good line is listed.
+- **Comments.** Every movement that counts is spelled out on a line before any `#`, so a flight that's only in a comment never counts. If a file gives a schedule, each line that would be bad without its comment is listed under its own number. That it keeps the same reason, and that comments stay out of the report and the log, is only tested.
 - **Replacing.** A complete file replaces all of its airline's movements and no other's, one that stays missing withdraws them, and one that's held up changes none. Nothing else changes what counts. No flight's arrival or departure is counted twice.
 - **Windows.** A window's arrivals, departures or total are a breach if and only if they exceed their limit. Each breach comes once, hours before quarters and then in order of time. If there's none, no sixty or fifteen minutes anywhere hold too many of the flights that count.
 - **Flights.** A breach's flights are exactly those beyond the limit, in order of scheduled time and then of flight.
@@ -90,4 +93,4 @@ A few indexes and lookups are checked at run time, where only a bug could make t
 
 Besides those, matching options to their names, refusing a wrong option, the reason that's given for a bad line or a held-up file, the order of those lines, the "Movements counted" line, the log, and how long the offers take.
 
-The tests compare the breaches and the offers with slow models, and the whole report with a model while three airlines write, rename, link, remove and abandon their files at once. They change a file during its read, rename one at each point of a check, and draw misnamed files and mixed line ends. They run the real program while six airlines write at once, a writer dies, a file is renamed to and fro, and the kernel drops events. They check its offers for a full file of 1 MiB. Another user's files are only tested on a simulated disk.
+The tests compare the breaches and the offers with slow models, and the whole report with a model while three airlines write, rename, link, remove and abandon their files at once. They change a file during its read, rename one at each point of a check, draw misnamed files and mixed line ends, and compare files with and without their comments. They run the real program while six airlines write at once, a writer dies, a file is renamed to and fro, and the kernel drops events. They check its offers for a full file of 1 MiB. Another user's files are only tested on a simulated disk.
