@@ -68,29 +68,34 @@ Run the watcher on the machine whose disk holds the folder, since Linux doesn't 
 
 ## What's proved
 
+The proofs cover what happens once the program looks at a file. **Finding the files, and noticing that one has come, changed or gone, is only tested.** So it isn't proved that a report takes in every file in the folder, or each one's newest version.
+
 For any files and any limits:
 
-- **Reading.** A file is used only if it had no writer just before its read and just after it, and had the same size, time and identity at both. Nothing else reads a file's bytes, only airlines' files are read, and no read takes more than 1 MiB.
-- **Whole files.** Such a file gives a schedule if and only if its last line, apart from blank lines and comments, is `END`, with or without a comment, and it has no NUL byte. If a file with no bad lines is cut short or has gaps anywhere, what's left is refused, or still has all of its flights.
-- **Lines.** A line counts, as the movement that it spells, if and only if what comes before any comment is well formed, is that airline's and doesn't repeat the flight and direction of an earlier line that counts. Every other line is listed as bad under its own number, except for blank lines, lines with only a comment and the closing `END`. Here and above, a comment with anything but white space after a carriage return makes its line a bad one, whatever comes before it. No good line is listed.
-- **Comments.** Every movement that counts is spelled out on a line before any `#`, so a flight that's only in a comment never counts. If a file gives a schedule, each line that would be bad without its comment is listed under its own number. That it keeps the same reason, and that comments stay out of the report and the log, is only tested.
-- **Replacing.** A complete file replaces all of its airline's movements and no other's, one that stays missing withdraws them, and one that's held up changes none. Nothing else changes what counts. No flight's arrival or departure is counted twice.
-- **Windows.** A window's arrivals, departures or total are a breach if and only if they exceed their limit. Each breach comes once, hours before quarters and then in order of time. If there's none, no sixty or fifteen minutes anywhere hold too many of the flights that count.
+- **Reading.** A file is used only if it had no writer just before its read and just after it, and had the same size, time and identity at both. Only airlines' files are read, and only in that way. No read takes more than 1 MiB.
+- **Whole files.** A file that's read gives a schedule if and only if it ends with `END` and has no NUL byte. Comments and blank lines may follow the `END`. If a file with no bad lines is cut short or has gaps, what's left is refused, or still has all of its flights.
+- **Lines.** A line counts, as the movement that it spells, if and only if it's well formed, is that airline's, and doesn't repeat the flight and direction of an earlier line that counts. Every other line is listed as bad under its own number, except for blank lines, lines with only a comment and the closing `END`. No good line is listed.
+- **Comments.** A flight that's only in a comment never counts, and a line that would be bad without its comment is still listed. A comment changes nothing else about which lines count, unless it has text after a carriage return. That makes its line bad, even if the line is otherwise blank or is the closing `END`.
+- **Replacing.** A complete file replaces all of its airline's movements and no other's, one that stays missing withdraws them, and one that's held up changes none. Nothing else changes what counts. No flight's arrival or departure is counted twice under one airline code.
+- **Windows.** A window's arrivals, departures or total are a breach if and only if they exceed their limit. Each breach comes once, hours before quarters and then in order of time. If there's none, no sixty or fifteen minutes of the day hold too many of the flights that count.
 - **Flights.** A breach's flights are exactly those beyond the limit, in order of scheduled time and then of flight.
-- **Misnamed files.** A listed file is misnamed if and only if its name fits the rule above. Every report has a line for each such file of the latest listing, in order and in printable ASCII. A new listing replaces the earlier names if each airline's file in it is counted or held up, and otherwise it adds to them. That a rename never leaves a report silent about both names is only tested.
-- **Reports.** Each printed report has just those breaches, for the schedules that count at that moment and the limits that were given, and the number of windows that they're in. It has a line for each bad line and each file that's held up. The watcher prints one before it waits again, whenever a look at a file or a listing has changed anything.
-- **Offers.** With `--offers`, each printed report has a line for just the movements that have to move, by the rules above, with the nearest free time of each that has one. The lines are in order, and the totals and the warning are right. Without it, there are no such lines.
-- **Taking offers.** If every offer is taken and each movement with no free time is withdrawn, no sixty or fifteen minutes anywhere hold too many. Only a movement that's named as beyond a limit has to move. If one movement goes to its offered time and the rest stay as they are, its line goes, and every other movement keeps its offer or still has none.
+- **Misnamed files.** A name is taken as misnamed if and only if it fits the rule above. Every report has a line for each one that was found when the folder was last listed, in order and in printable ASCII. That a name leaves the report once its file has gone, and that a rename never leaves a report silent about both names, is only tested.
+- **Reports.** Each report has just the breaches of the schedules that count at that moment, by the limits that were given, and the number of windows that they're in. It has a line for each bad line and each file that's held up. Once the watcher has found that any of this has changed, it prints a report before it waits again.
+- **Offers.** With `--offers`, each report has a line for just the movements that have to move, by the rules above, with the nearest free time of each that has one. The lines are in order, and the totals and the warning are right. Without it, there are no such lines.
+- **Taking offers.** If every offer is taken and each movement with no free time is withdrawn, no sixty or fifteen minutes of the day hold too many of the flights that count. Only a movement that's named as beyond a limit has to move. If one offer is taken and nothing else changes, its line goes, and every other movement keeps its offer or still has none.
 - **Exit status.** `--once` prints one report, with no time in it, and exits with 0 if that has no breach, bad line, held-up file or misnamed file, and otherwise with 1. If it fails on the way, it exits with 2.
 
-The proofs stop at what Linux says about a file. For another user's file, "no writer" is a guess from the changes that the watcher has seen. They can't tell a whole file from a mixture that ends with an old `END`, or from a file that's cut just after a bad line's `END`.
+The proofs take Linux's word about a file. Where Linux won't say whether another user's file is open, "no writer" is a guess from the changes that the watcher has seen. And a damaged file that ends with an old or stray `END` passes for whole, as "Limits" says.
 
-They begin once a file is due for a look. The list of due files is proved to take in each change that it's told of, and to forget none, and each file that's taken from it is looked at. Listing the folder without its subfolders, deciding when to list it again, passing its changes on, waking up in time and timing a removal are only tested. So is noticing what Linux doesn't report: a write through another hard link, or a path that leads to another folder.
-
-A few indexes and lookups are checked at run time, where only a bug could make them fail. It isn't proved that the program never panics or runs out of memory.
+It isn't proved that the program never panics or runs out of memory. A few indexes and lookups are checked at run time, where only a bug could make them fail.
 
 ## What's only tested
 
-Besides those, matching options to their names, refusing a wrong option, the reason that's given for a bad line or a held-up file, the order of those lines, the "Movements counted" line, the log, and how long the offers take.
+- Finding files and noticing changes. That includes waiting 250 ms after a removal, trying a held-up file again, and stopping when the folder is removed or its path leads to another.
+- That a file as large as 1 MiB is accepted, and how long the offers take.
+- Matching options to their names, and refusing a wrong option.
+- The "Movements counted" line. The reason that's given for a bad line or a held-up file, and the order of those lines. Whether a held-up file's line rightly says that its last complete version counts.
+- That a comment doesn't change a bad line's reason, and stays out of the report and the log.
+- The log.
 
 The tests compare the breaches and the offers with slow models, and the whole report with a model while three airlines write, rename, link, remove and abandon their files at once. They change a file during its read, rename one at each point of a check, draw misnamed files and mixed line ends, and compare files with and without their comments. They run the real program while six airlines write at once, a writer dies, a file is renamed to and fro, and the kernel drops events. They check its offers for a full file of 1 MiB. Another user's files are only tested on a simulated disk.
