@@ -4,6 +4,7 @@ import io
 import sim
 import system
 import tasks
+import unix
 import server/scenarios {
   HostProcess, main_host, remove_file, run_command, start_command, wait, write_file,
 }
@@ -143,6 +144,65 @@ test "an upload that dies leaves the last version in force until a whole one lan
       == clear("BA 1\nBA.txt doesn't end with END, so its last complete version counts")
     write_file("drop/BA.txt", "09:00 ARR BA1\n11:00 ARR BA2\n13:00 ARR BA3\nEND\n")
     expect settled_report(process) == clear("BA 3")
+  })
+}
+
+// Linux reports a close before it takes effect, which the simulated disk doesn't. So this says that
+// BA's file is still open for `lag` after its last write.
+type SlowCloses { lag: Duration }
+
+SlowCloses is FileInfo {
+  forward stat,
+    stat_of,
+    id_of,
+    open_parent,
+    read_folder,
+    read_names,
+    read_link_in,
+    disk_space,
+    get_attribute,
+    read_attributes,
+    check_access,
+    real_path_of,
+    take_cause,
+    forget_causes,
+    are_new_files_private
+
+  fn has_writer_in(self, folder: system.OpenFile, name: [u8]) -> FileInfo.has_writer_in {
+    found = io.stat("drop/BA.txt") catch e { panic("a file call failed: {e}") }
+    if found is some(stat) and Clock.now() < stat.modified.moment() + @lag { return :yes }
+    FileInfo.has_writer_in(folder, name)
+  }
+}
+
+fn with_slow_closes(lag: Duration, scene: fn(HostProcess)) {
+  scenarios.run(
+    () => {
+      with FileInfo = SlowCloses { lag } { main() }
+    },
+    autostart: false,
+    files: [("drop/BA.txt", "07:00 ARR BA1\nEND\n")],
+    () => {
+      wait(1s)
+      process = start_command(arguments)
+      expect settled_report(process) == clear("BA 1")
+      scene(process)
+      process.signal(:term)
+    },
+  )
+}
+
+const lacks_end = "BA.txt doesn't end with END, so its last complete version counts"
+
+test "a finished upload counts, though the next one dies 200 ms later" with scenarios {
+  with_slow_closes(5ms, process => {
+    write_file("drop/BA.txt", "07:00 ARR BA1\n07:05 ARR BA2\nEND\n")
+    wait(200ms)
+    write_file("drop/BA.txt", "07:00 ARR BA1\n")
+    report = settled_report(process)
+    expect report.starts_with("Movements counted: BA 2\n{lacks_end}\n")
+    expect report.ends_with("Windows over a limit: 65")
+    expect not process.stdout().contains("still being written")
   })
 }
 
