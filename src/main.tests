@@ -175,11 +175,13 @@ SlowCloses is FileInfo {
   }
 }
 
+fn main_with_slow_closes(lag: Duration) -> u8 {
+  with FileInfo = SlowCloses { lag } { main() }
+}
+
 fn with_slow_closes(lag: Duration, scene: fn(HostProcess)) {
   scenarios.run(
-    () => {
-      with FileInfo = SlowCloses { lag } { main() }
-    },
+    () => main_with_slow_closes(lag),
     autostart: false,
     files: [("drop/BA.txt", "07:00 ARR BA1\nEND\n")],
     () => {
@@ -203,6 +205,96 @@ test "a finished upload counts, though the next one dies 200 ms later" with scen
     expect report.starts_with("Movements counted: BA 2\n{lacks_end}\n")
     expect report.ends_with("Windows over a limit: 65")
     expect not process.stdout().contains("still being written")
+  })
+}
+
+type Delivery = overwrites | installs | renames_in | links_in | dies
+type Deliveries = List<(Delivery, Stay)> where it.size <= 6
+type Lag = Int where 0 <= it <= 200
+
+fn deliver(delivery: Delivery, flights: Int, lag: Duration) {
+  lines = List.filled_by(flights, index => "{(index * 2).zero_pad(2)}:00 ARR BA{index}\n").join("")
+  match delivery {
+    :overwrites => write_file("drop/BA.txt", "{lines}END\n")
+    :installs => {
+      remove_file("drop/BA.txt")
+      write_file("drop/BA.txt", "{lines}END\n")
+    }
+    :renames_in => on_host(() => io.save("drop/BA.txt", "{lines}END\n"))
+    :links_in => on_host(() => {
+      io.save("drop/.upload", "{lines}END\n")
+      wait(lag)
+      io.remove("drop/BA.txt")
+      file_details.make_hard_link("drop/.upload", "drop/BA.txt")
+      io.remove("drop/.upload")
+    })
+    :dies => write_file("drop/BA.txt", lines)
+  }
+}
+
+test "each upload is reported at once and with no false alarm, however it's put in place" (
+  deliveries: Deliveries,
+  lag_ms: Lag,
+) with scenarios {
+  lag = Duration.from_ms(lag_ms)
+  with_slow_closes(lag, process => {
+    var counted = 1
+    for index, (delivery, stay_ms) in deliveries {
+      deliver(delivery, index + 2, lag)
+      if delivery is not :dies { counted = index + 2 }
+
+      wait(lag + 30ms)
+      expect last_report(process.stdout())
+        == clear(if delivery is :dies { "BA {counted}\n{lacks_end}" } else { "BA {counted}" })
+      wait(Duration.from_ms(stay_ms))
+    }
+
+    expect not process.stdout().contains("still being written")
+  })
+}
+
+test "an upload that closes just as the watcher starts counts at once" with scenarios {
+  scenarios.run(() => main_with_slow_closes(20ms), autostart: false, () => {
+    write_file("drop/BA.txt", "07:00 ARR BA1\nEND\n")
+    process = start_command(arguments)
+    wait(50ms)
+    expect last_report(process.stdout()) == clear("BA 1")
+    process.signal(:term)
+  })
+}
+
+test "a file that stays open is reported so, however often another writer closes it"
+    with scenarios {
+  with_watcher(process => on_host(() => {
+    writer = io.open_to_write("drop/BA.txt")
+    for _ in 0..6 {
+      io.open_to_write("drop/BA.txt").close()
+      wait(50ms)
+    }
+
+    expect last_report(process.stdout())
+      == clear("BA 1\nBA.txt is still being written, so its last complete version counts")
+    writer.close()
+  }))
+}
+
+test "another user's new file doesn't count in mid-upload, though a part of it ends with END"
+    with scenarios {
+  with_watcher(process => {
+    on_host(() => {
+      // It's written under another name, as if its first write hadn't been reported yet.
+      writer = io.open_to_write("drop/.upload")
+      main_host().edit_disk(disk => { disk.user = 1000 })
+      writer.add("09:00 ARR LH1\nEND\n")
+      file_details.make_hard_link("drop/.upload", "drop/LH.txt")
+      wait(200ms)
+      expect all_reports(process.stdout()) == [clear("BA 1")]
+      writer.add("11:00 ARR LH2\nEND\n")
+      writer.close()
+    })
+
+    expect settled_report(process)
+      == clear("BA 1, LH 2\nLH.txt line 2 isn't counted: END has to be the last line")
   })
 }
 

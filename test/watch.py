@@ -1,5 +1,6 @@
 #!/usr/bin/env python3
 """Runs the built program, $PROGRAM, on a real folder, and compares its reports with a slow model."""
+import contextlib
 import functools
 import os
 import random
@@ -209,6 +210,41 @@ def changes_are_lost(watcher, schedules):
     wait_for_report(schedules, ["Misnamed file, not counted: ??.txt"])
 
 
+@contextlib.contextmanager
+def watching(path="drop", cwd=None):
+    """Runs a watcher on an empty folder, from its first report."""
+    os.makedirs("drop", exist_ok=True)
+    with open("reports", "w") as out:
+        command = [COMMAND[0], path, *COMMAND[2:]]
+        watcher = subprocess.Popen(command, cwd=cwd, stdout=out, stderr=subprocess.DEVNULL)
+    try:
+        wait_until(reports, "there was no first report")
+        yield watcher
+    finally:
+        watcher.kill()
+        watcher.wait()
+        shutil.rmtree("drop", ignore_errors=True)
+
+
+def wait_until(is_done, complaint, seconds=30):
+    deadline = time.monotonic() + seconds
+    while not is_done():
+        assert time.monotonic() < deadline, complaint
+        time.sleep(0.002)
+
+
+def finished_uploads_raise_no_alarm():
+    """Only a real disk reports a close before it takes effect."""
+    with watching():
+        for size in range(300):
+            write("upload", contents(schedule("BA", size, "copied")))
+            subprocess.run(["cp", "upload", "drop/BA.txt"], check=True)
+            counted = f"Movements counted: BA {size}"
+            wait_until(lambda: reports()[-1][0] == counted, f"version {size} never counted")
+        alarms = [report for report in reports() if "still being written" in report[1]]
+        assert not alarms, f"{len(alarms)} false alarms"
+
+
 def a_day_far_beyond_any_airport():
     os.mkdir("drop")
     schedules = {airline: schedule(airline, 3000, "large") for airline in AIRLINES}
@@ -282,6 +318,7 @@ def main():
         assert watcher.wait(30) == 2
     finally:
         watcher.kill()
+    finished_uploads_raise_no_alarm()
     a_day_far_beyond_any_airport()
     the_largest_file()
     the_largest_files_with_comments()
