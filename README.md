@@ -62,6 +62,7 @@ Run the watcher on the machine whose disk holds the folder, since Linux doesn't 
 - Other names, such as `LH.txt.part` and `LH.csv`, are only in the log. So a report can be clean while flights wait under one of them.
 - A bad line doesn't void its file. The other lines count, and every report lists the bad one until it's mended.
 - Another user's file waits for its close for as long as it takes, and the report shows it as still being written.
+- A finished upload is counted within milliseconds if the watcher is idle. One that's overwritten while the watcher is busy, as with a long recheck or a slow reader of its reports, may be missed. If the next upload then dies, an older version counts as the last complete one. The same goes for the first 250 ms of another user's file that's put in place by a hard link.
 - Two codes are two airlines, so an airline must send under just one. A flight that's in both `BA.txt` and `BAW.txt` counts twice.
 - The files don't say which aircraft flies what, so each movement is placed on its own, even where one flight both arrives and departs. An offer may put its departure before its arrival.
 - The offers aren't always the fewest possible moves.

@@ -2,17 +2,46 @@ test "a file that's closed or moved in is due at once, and only once" {
   now = Clock.monotonic()
   var agenda = Agenda.new()
   agenda.note("BA", :written, now)
-  expect agenda.seems_open("BA") and agenda.take_due(now).is_empty()
+  expect agenda.seems_open("BA", now) and agenda.take_due(now).is_empty()
 
   agenda.note("BA", each(:closed_after_write, :moved_here), now)
-  expect not agenda.seems_open("BA") and agenda.take_due(now) == ["BA"]
+  expect not agenda.seems_open("BA", now) and agenda.take_due(now) == ["BA"]
   expect agenda.next_due() is none
+}
+
+test "a file that's created gets an early look, at which only a complete one counts" {
+  now = Clock.monotonic()
+  var agenda = Agenda.new()
+  agenda.note("BA", :created, now)
+  expect agenda.take_due(now + 2ms) == ["BA"] and agenda.seems_open("BA", now + 2ms)
+
+  finding: Finding = :held_up(each(:being_written, :no_end, :unreadable(:denied)))
+  expect agenda.is_too_soon("BA", finding, now + 2ms) and agenda.next_due() == now + settle_time
+
+  agenda.note("BA", :created, now + 100ms)
+  expect not agenda.seems_open("BA", now + settle_time)
+  expect not agenda.is_too_soon("BA", finding, now + settle_time)
+}
+
+test "a file that stays open is tried less and less often, until it's next closed" {
+  now = Clock.monotonic()
+  var agenda = Agenda.new()
+  for (open_for, gap) in [(0s, 2ms), (1s, 100ms), (1h, settle_time)] {
+    agenda.plan_retry("BA", :held_up(:being_written), now + open_for)
+    expect agenda.next_due() == now + open_for + gap
+    _ = agenda.take_due(now + open_for + gap)
+  }
+
+  agenda.note("BA", :closed_after_write, now + 2h)
+  _ = agenda.take_due(now + 2h)
+  agenda.plan_retry("BA", :held_up(:being_written), now + 2h)
+  expect agenda.next_due() == now + 2h + 2ms
 }
 
 test "any other change is given time to settle, which more changes don't extend" {
   now = Clock.monotonic()
   var agenda = Agenda.new()
-  kind: ChangeKind = each(:created, :written, :removed, :moved_away)
+  kind: ChangeKind = each(:written, :removed, :moved_away)
   agenda.note("BA", kind, now)
   agenda.note("BA", kind, now + 100ms)
   expect agenda.next_due() == now + settle_time
@@ -24,7 +53,7 @@ test "a file that's written again right after its close seems open" {
   var agenda = Agenda.new()
   agenda.note("BA", :closed_after_write, now)
   agenda.note("BA", :written, now)
-  expect agenda.seems_open("BA")
+  expect agenda.seems_open("BA", now)
 }
 
 test "after changes were lost, no file waits for a close that may never be reported" {
@@ -32,7 +61,7 @@ test "after changes were lost, no file waits for a close that may never be repor
   var agenda = Agenda.new()
   agenda.note("BA", :written, now)
   agenda.start_over(["BA", "LH"], now)
-  expect not agenda.seems_open("BA") and agenda.take_due(now) == ["BA", "LH"]
+  expect not agenda.seems_open("BA", now) and agenda.take_due(now) == ["BA", "LH"]
 }
 
 test "a missing file has settled once its name has been free for the whole time" {

@@ -46,7 +46,7 @@ claim never uses files except [
 claim never uses drop_folder.read_at_rest except [drop_folder.look]
 
 claim before drop_folder.look(_, airline, guess) {
-  last Agenda.seems_open(_, airline) returned guess
+  last Agenda.seems_open(_, airline, _) returned guess
 }
 
 // The board takes in nothing but what a look found.

@@ -170,7 +170,7 @@ fn Watcher.list_misnamed(edit self) -> Bool {
       @misnamed.has(name)
         == (listing.misnamed.has(name)
           or ((old @misnamed).has(name)
-            and any airline in listing.airlines { not @board.mentions(airline) }))
+            and any airline in listing.airlines { not @accounts_for(airline) }))
     }
   }
 
@@ -183,13 +183,18 @@ fn Watcher.list_misnamed(edit self) -> Bool {
   has_news = @look_at_due_files()
   earlier = replace(edit @misnamed, listing.misnamed)
 
-  // A file that went before its look may have got its wrong name back.
-  if not listing.airlines.all(airline => @board.mentions(airline)) {
+  // A file that went before its look may have got its wrong name back, and one that's still landing
+  // may be missing from the report.
+  if not listing.airlines.all(airline => @accounts_for(airline)) {
     @misnamed.add_all(earlier)
     @agenda.list_later(Clock.monotonic())
   }
 
   has_news or @misnamed != earlier
+}
+
+fn Watcher.accounts_for(self, airline: Airline) -> Bool {
+  @board.mentions(airline) and not @agenda.is_landing(airline)
 }
 
 // Whether the last look at an airline's name was at the file that has it now.
@@ -212,10 +217,11 @@ fn Watcher.look_at_due_files(edit self) -> Bool {
   claim follows_from(@board, old @board)
 
   // Every file that's due is looked at, and the board takes in each finding, unless the file has
-  // only just gone.
+  // only just gone, or is held up and has only just landed.
   claim after drop_folder.look(_, airline, _) returned found {
     Board.update(airline: airline, finding: found) returned _
       or (found is :missing and Agenda.has_settled(airline: airline) returned false)
+      or (found is :held_up(_) and Agenda.is_too_soon(airline: airline) returned true)
   }
 
   claim before Board.update(_, airline, found) {
@@ -238,16 +244,14 @@ fn Watcher.look_at_due_files(edit self) -> Bool {
     invariant follows_from(@board, old @board)
 
     @remember_stat(folder, airline)
-    finding = drop_folder.look(folder, airline, @agenda.seems_open(airline))
-    has_settled = @agenda.has_settled(airline, finding is :missing, Clock.monotonic())
-    if has_settled and @board.update(airline, finding) {
+    finding = drop_folder.look(folder, airline, @agenda.seems_open(airline, Clock.monotonic()))
+    now = Clock.monotonic()
+    has_settled = @agenda.has_settled(airline, finding is :missing, now)
+    is_too_soon = @agenda.is_too_soon(airline, finding, now)
+    @agenda.plan_retry(airline, finding, now)
+    if has_settled and not is_too_soon and @board.update(airline, finding) {
       event_log.log_finding(airline, finding)
       has_news = true
-    }
-
-    // These can clear with no further change. Linux reports a close just before it takes effect.
-    if finding is :held_up(:being_written | :unreadable(_)) {
-      @agenda.look_later(airline, Clock.monotonic())
     }
   }
 

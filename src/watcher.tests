@@ -24,6 +24,23 @@ test "a misnamed file stays listed if it's mended and then gets its wrong name b
   expect watcher.catch_up() and watcher.misnamed.is_empty()
 }
 
+test "a misnamed file stays listed while it's still landing in place of an older version" {
+  io.make_folders("drop")
+  for name in ["lh.txt", "LH.txt"] { io.save("drop/{name}", "END") }
+  var watcher = new_watcher()
+  watcher.first_look()
+
+  writer = io.open_to_write("drop/lh.txt")
+  io.rename("drop/lh.txt", "drop/LH.txt")
+  watcher.note(unix.Change { id: 0, kind: :moved_here, name: "LH.txt".bytes })
+  expect not watcher.list_misnamed() and watcher.misnamed.keys() == ["lh.txt".bytes]
+
+  _ = tasks.sleep(250ms)
+  expect watcher.catch_up() and watcher.misnamed.is_empty()
+  expect watcher.board.holdups.keys() == ["LH"]
+  writer.close()
+}
+
 test "after changes were lost, it finds every file that came, changed or went" {
   io.make_folders("drop")
   for (name, contents) in [("AF", "07:00 ARR AF1\n"), ("BA", "END"), ("KL", "END")] {
