@@ -924,6 +924,30 @@ test "the report lists just the misnamed files, however names come and go" (burs
   }))
 }
 
+const lh_is_a_folder = "LH.txt can't be read (it's a folder), so it isn't counted"
+
+test "a folder with an airline's name is reported for as long as it's there" with scenarios {
+  is_renamed_in = each(false, true)
+  with_watcher(process => on_host(() => {
+    io.make_folders(if is_renamed_in { "drop/new" } else { "drop/LH.txt" })
+    if is_renamed_in { io.rename("drop/new", "drop/LH.txt") }
+    write_file("drop/LH.txt.part", "07:05 ARR LH1\nEND\n")
+    io.rename("drop/LH.txt.part", "drop/LH.txt/LH.txt.part")
+    expect settled_report(process) == clear("BA 1\n{lh_is_a_folder}")
+
+    io.remove_tree("drop/LH.txt")
+    expect settled_report(process) == clear("BA 1")
+  }))
+}
+
+test "--once reports a folder with an airline's name" with scenarios {
+  expect_once(
+    [("drop/BA.txt", "07:00 ARR BA1\nEND\n"), ("drop/LH.txt/LH.txt.part", "07:05 ARR LH1\nEND\n")],
+    1,
+    ["Movements counted: BA 1", lh_is_a_folder, "Windows over a limit: 0"],
+  )
+}
+
 // How a file with two of LH's flights gets another name. An SFTP server renames by a link.
 table Renaming | from: Path    | to: Path {
   mended       | "drop/lh.txt" | "drop/LH.txt"
