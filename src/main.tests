@@ -948,6 +948,70 @@ test "--once reports a folder with an airline's name" with scenarios {
   )
 }
 
+table Place | path: Path {
+  airline   | "drop/LH.txt"
+  misnamed  | "drop/lh.txt"
+  other     | "drop/LH.txt.part"
+  outside   | "LH.txt"
+}
+
+type Thing = schedule | unfinished | folder | full_folder | link
+type Edit = put(Thing, Place) | rename(Place, Place) | remove(Place) | fill(Place) | pause(Stay)
+type Edits = List<List<Edit>> where it.size <= 4 and it.all(burst => burst.size <= 5)
+
+fn kind_at(place: Place) -> system.FileKind? {
+  file_details.metadata(place.path, follow: false)?.kind
+}
+
+fn clear_away(place: Place) {
+  if kind_at(place) is some(:folder) { io.remove_tree(place.path) } else { io.remove(place.path) }
+}
+
+fn make_edit(change: Edit) {
+  match change {
+    :put(thing, place) => {
+      clear_away(place)
+      match thing {
+        :schedule => write_slowly(place.path, ["09:00 ARR LH1", "END"])
+        :unfinished => write_slowly(place.path, ["09:00 ARR LH1"])
+        :folder | :full_folder => io.make_folders(place.path)
+        :link => file_details.make_symlink("BA.txt", place.path)
+      }
+
+      if thing is :full_folder { make_edit(:fill(place)) }
+    }
+    :rename(from, to) => if from != to and kind_at(from) is not none {
+      clear_away(to)
+      io.rename(from.path, to.path)
+    }
+    :remove(place) => clear_away(place)
+    :fill(place) => if kind_at(place) is some(:folder) {
+      io.make_folders("{place.path}/KL.txt")
+      for name in ["AF.txt", "af.txt"] { io.save("{place.path}/{name}", "END\n") }
+    }
+    :pause(stay_ms) => wait(Duration.from_ms(stay_ms))
+  }
+}
+
+// Rewords a report as if LH had never had a complete version.
+fn without_older_version(report: Str) -> Text {
+  counts = "its last complete version counts"
+  if not report.contains(counts) { return report }
+  report.replace(counts, "it isn't counted").replace(", LH 1", "")
+}
+
+test "once the changes stop, the last report says what --once does" (bursts: Edits) with scenarios {
+  with_watcher(process => on_host(() => {
+    for burst in bursts {
+      for change in burst { make_edit(change) }
+      expect without_older_version(settled_report(process))
+        == run_command("{arguments} --once").stdout.trim()
+    }
+
+    expect not process.stderr().lower_ascii().contains("af.txt")
+  }))
+}
+
 // How a file with two of LH's flights gets another name. An SFTP server renames by a link.
 table Renaming | from: Path    | to: Path {
   mended       | "drop/lh.txt" | "drop/LH.txt"
