@@ -40,5 +40,5 @@
 - Giving an airline's file a wrong name is a removal, so a report that comes within those 250 ms still counts the version that was read under the right name.
 - A file that's rewritten through another hard link is found within about a second, by its size or time.
 - Every complete file gets a recheck, even if it's unchanged. Files that land together may share one, and one file may get two.
-- Symbolic links, pipes and subfolders are never read, but a link or a pipe can be misnamed. A name that begins with a dot is ignored without a warning.
+- Symbolic links, pipes and subfolders are never read, but a link or a pipe can be misnamed. Any of them that has an airline's name is reported as a file that can't be read, until it goes. A name that begins with a dot is ignored without a warning.
 - Nothing is saved. After a restart, an airline whose file is incomplete has no movements until a complete one lands.

@@ -62,20 +62,23 @@ pub fn watch(folder: Path, limits: Limits, reach: Minute?) {
   var watcher = Watcher { folder: DropFolder.at(folder), limits, reach }
 
   // The watch begins before the first listing, so that no file can land unseen between the two.
-  var changes = file_watch.watch_tree_filtered(folder, [], is_subfolder)
+  var changes = file_watch.watch_tree_filtered(folder, [], is_unwatched)
   watcher.first_look()
   _ = watcher.recheck(Clock.now())
 
   while not tasks.is_canceled() {
     invariant is_latest(watcher.board) and cover_latest_listing(watcher.misnamed)
 
-    batch = tasks.limit_waits(watcher.time_to_wait(), () => changes.next_skipping(is_subfolder))
+    batch = tasks.limit_waits(watcher.time_to_wait(), () => changes.next_skipping(is_unwatched))
     for change in batch else [] { watcher.note(change) }
     if watcher.catch_up() { _ = watcher.recheck(Clock.now()) }
   }
 }
 
-fn is_subfolder(_path: [u8], is_folder: Bool) -> Bool { is_folder }
+// A subfolder only matters if it takes an airline's name, and what's inside it never does.
+fn is_unwatched(path: [u8], is_folder: Bool) -> Bool {
+  path.has('/') or (is_folder and drop_folder.airline_of(system.decode_file_name(path)) is none)
+}
 
 fn Watcher.first_look(edit self) {
   claim follows_from(@board, old @board)
