@@ -245,6 +245,15 @@ def finished_uploads_raise_no_alarm():
         assert not alarms, f"{len(alarms)} false alarms"
 
 
+def the_working_folder_is_removed():
+    with watching(".", cwd="drop") as watcher:
+        os.rmdir("drop")
+        os.mkdir("drop")
+        write("drop/BA.txt", "07:00 ARR BA1\n07:05 ARR BA2\nEND\n")
+        wait_until(watcher.poll, "it went on watching a folder that's gone", seconds=3)
+        assert watcher.returncode == 2
+
+
 def a_day_far_beyond_any_airport():
     os.mkdir("drop")
     schedules = {airline: schedule(airline, 3000, "large") for airline in AIRLINES}
@@ -319,6 +328,7 @@ def main():
     finally:
         watcher.kill()
     finished_uploads_raise_no_alarm()
+    the_working_folder_is_removed()
     a_day_far_beyond_any_airport()
     the_largest_file()
     the_largest_files_with_comments()
