@@ -191,8 +191,8 @@ def a_file_is_renamed_to_and_fro(schedules):
         assert "SK 5" in report[0] or is_held_up or problem in report, report[:3]
 
 
-def changes_are_lost(watcher, schedules):
-    """Overflows the kernel's queue of changes, so that the last ones are never reported."""
+def stop_and_overflow(watcher):
+    """Overflows the kernel's queue of changes, so that the next ones are never reported."""
     with open("/proc/sys/fs/inotify/max_queued_events") as file:
         room = int(file.read())
     watcher.send_signal(signal.SIGSTOP)
@@ -200,6 +200,10 @@ def changes_are_lost(watcher, schedules):
         for _ in range(room):
             first.write(b".")
             second.write(b".")
+
+
+def changes_are_lost(watcher, schedules):
+    stop_and_overflow(watcher)
     os.remove("drop/KL.txt")
     del schedules["KL"]
     for airline in ["LH", "IB"]:
@@ -252,6 +256,42 @@ def the_working_folder_is_removed():
         write("drop/BA.txt", "07:00 ARR BA1\n07:05 ARR BA2\nEND\n")
         wait_until(watcher.poll, "it went on watching a folder that's gone", seconds=3)
         assert watcher.returncode == 2
+
+
+def the_folder_goes_in_every_way():
+    def is_emptied_first(_watcher):
+        os.remove("drop/BA.txt")
+        wait_for_report({})
+        os.rmdir("drop")
+
+    def is_removed_whole(_watcher):
+        shutil.rmtree("drop")
+
+    def is_moved(_watcher):
+        shutil.rmtree("moved", ignore_errors=True)
+        os.rename("drop", "moved")
+
+    def is_removed_unheard(watcher):
+        """The next folder usually gets this one's inode number."""
+        stop_and_overflow(watcher)
+        shutil.rmtree("drop")
+
+    outside = [(None, path) for path in ["drop", os.path.abspath("drop")]]
+    inside = [("drop", path) for path in [".", "./", "../drop"]]
+    missed = []
+    for cwd, path in outside + inside:
+        for way in [is_emptied_first, is_removed_whole, is_moved, is_removed_unheard]:
+            with watching(path, cwd) as watcher:
+                write("drop/BA.txt", "END\n")
+                wait_for_report({"BA": []})
+                way(watcher)
+                os.mkdir("drop")
+                watcher.send_signal(signal.SIGCONT)
+                with contextlib.suppress(subprocess.TimeoutExpired):
+                    watcher.wait(3)
+                if watcher.returncode != 2:
+                    missed.append(f"{path} {way.__name__}")
+    assert not missed, f"it didn't exit with 2: {missed}"
 
 
 def a_day_far_beyond_any_airport():
@@ -329,6 +369,7 @@ def main():
         watcher.kill()
     finished_uploads_raise_no_alarm()
     the_working_folder_is_removed()
+    the_folder_goes_in_every_way()
     a_day_far_beyond_any_airport()
     the_largest_file()
     the_largest_files_with_comments()
