@@ -22,7 +22,7 @@ Watches a folder where airlines drop their schedules for a day. Whenever a compl
 
 A window starts at every minute, so each fifteen minutes is checked against its own limit and as part of every hour that encloses it. A window's earliest flights use up its limit, and the rest are beyond it.
 
-Standard error gets a log in JSON lines, with each file, bad line, recheck and breach, and with `--offers` each movement that has to move. With `--once` it prints one report, without the `Recheck at` line, so that the same folder gives the same report. The log has the time. It then exits with 0 if all is well, or with 1 for a breach, a bad line, a misnamed file or a schedule that it couldn't use. It exits with 2 for a wrong option, or if it can't read the folder or write its report. It also does so if the folder is moved, or its path comes to lead to another one, so restart it when you point a link at the next day's folder.
+Standard error gets a log in JSON lines, with each file, bad line, recheck and breach, and with `--offers` each movement that has to move. With `--once` it prints one report, without the `Recheck at` line, so that the same folder gives the same report. The log has the time. It then exits with 0 if all is well, or with 1 for a breach, a bad line, a misnamed file or a schedule that it couldn't use. It exits with 2 for a wrong option, or if it can't read the folder or write its report. It also does so within about a second if the folder is removed or moved, or its path comes to lead to another one, so restart it when you point a link at the next day's folder.
 
 ## Offers
 

@@ -94,7 +94,7 @@ fn is_subfolder(folder: io.Folder, entry: unix.Entry) -> Bool {
 
 // A folder, and the path that led to it. Linux doesn't report that a path has come to lead
 // elsewhere, as when a link on the way is repointed.
-pub type DropFolder { pub readonly path: Path, identity: system.Stat }
+pub type DropFolder { pub readonly path: Path, identity: system.Stat, created: Int? }
 
 pub data FolderReplaced {}
 
@@ -103,15 +103,35 @@ pub FolderReplaced is Shown {
 }
 
 pub fn DropFolder.at(path: Path) -> DropFolder {
-  DropFolder { path, identity: io.stat(path) else fail io.error(path, :missing) }
+  identity = io.stat(path) else fail io.error(path, :missing)
+  DropFolder { path, identity, created: creation_time(io.Folder.open_to_read(path)) }
 }
 
-// Fails unless the path still leads to the same folder.
+// Fails unless the path still leads to the same folder, and that hasn't been removed.
 pub fn DropFolder.open(self) -> io.Folder {
   folder = io.Folder.open_to_read(@path)
   found = folder.stat() else fail io.error(@path, :missing)
   if not found.is_same_file(@identity) { fail FolderReplaced {} }
+
+  // A path such as . still opens a folder that has been removed. That has no names, like an empty
+  // one, and only `io.list` fails for it.
+  if FileInfo.read_names(folder.handle, true) is :ok([]) { _ = io.list(@path) }
   folder
+}
+
+// A new folder can get a removed one's inode number, which matters if the removal went unreported.
+// `open` doesn't ask this, since on an overlay the time also changes with the folder's first write.
+pub fn DropFolder.check_not_remade(self) {
+  if creation_time(@open()) != @created { fail FolderReplaced {} }
+}
+
+// Returns none if the system doesn't say.
+fn creation_time(folder: io.Folder) -> Int? {
+  match FileInfo.id_of(folder.handle) {
+    :ok(id) => id.created
+    :unsupported => none
+    :failed(reason) => fail folder.error("", reason)
+  }
 }
 
 // Returns none if the file is missing or can't be examined. A look says which.

@@ -37,7 +37,9 @@ claim never uses files except [
   io.list,
   io.Folder.open_to_read,
   io.Folder.stat,
+  FileInfo.id_of,
   FileInfo.read_folder,
+  FileInfo.read_names,
   file_watch.watch_tree_filtered,
   file_watch.TreeWatch.next_skipping,
 ]

@@ -113,6 +113,7 @@ fn Watcher.note(edit self, change: unix.Change) {
   match change.kind {
     :watch_ended => fail io.error(@folder.path, :missing)
     :events_lost => {
+      @folder.check_not_remade()
       @start_over()
       @agenda.list_later(Clock.monotonic())
     }
