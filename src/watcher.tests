@@ -66,6 +66,22 @@ test "after changes were lost, it finds every file that came, changed or went" {
   expect watcher.board.day().movements.map(each => "{each.flight}") == ["BA1", "LH1"]
 }
 
+test "a removed file is withdrawn, though changes keep being lost" {
+  io.make_folders("drop")
+  io.save("drop/LH.txt", "07:05 ARR LH1\nEND")
+  var watcher = new_watcher()
+  watcher.first_look()
+
+  io.remove("drop/LH.txt")
+  for _ in 0..4 {
+    watcher.note(unix.Change { id: -1, kind: :events_lost })
+    _ = watcher.catch_up()
+    _ = tasks.sleep(100ms)
+  }
+
+  expect watcher.board.schedules.is_empty()
+}
+
 test "only an airline's file that's at rest is read, and at most 1 MiB of it" {
   io.make_folders("drop")
   for name in ["BA.txt", "LH.txt", "af.txt", "KL.txt.part"] { io.save("drop/{name}", "END") }
