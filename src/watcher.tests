@@ -1,3 +1,4 @@
+import sim
 import system { FakeDisk }
 import ./limits { Capacity }
 
@@ -32,7 +33,7 @@ test "a misnamed file stays listed while it's still landing in place of an older
 
   writer = io.open_to_write("drop/lh.txt")
   io.rename("drop/lh.txt", "drop/LH.txt")
-  watcher.note(unix.Change { id: 0, kind: :moved_here, name: "LH.txt".bytes })
+  watcher.note(change_to("LH.txt", :moved_here))
   expect not watcher.list_misnamed() and watcher.misnamed.keys() == ["lh.txt".bytes]
 
   _ = tasks.sleep(250ms)
@@ -80,6 +81,71 @@ test "a removed file is withdrawn, though changes keep being lost" {
   }
 
   expect watcher.board.schedules.is_empty()
+}
+
+// What the watcher hears while others write.
+type Noise = changes_lost | other_upload | misnamed_file | other_write
+type Noises = List<Noise> where 1 <= it.size <= 5
+
+// Whether the news of a change is lost, and how many steps of 10 ms pass before the next change.
+data Spell { is_lost: Bool, steps: Steps }
+type Steps = Int where 1 <= it <= 24
+
+// A name is free for a spell, and then taken for one.
+type Absences = List<(Spell, Spell)> where it.size <= 3
+
+fn change_to(name: Str, kind: unix.ChangeKind) -> unix.Change {
+  unix.Change { id: 0, kind, name: name.bytes }
+}
+
+fn Watcher.endure(edit self, noises: Noises, steps: Int) {
+  for step in 0..steps {
+    @note(match noises[step % noises.size] {
+      :changes_lost => unix.Change { id: -1, kind: :events_lost }
+      :other_upload => change_to("BA.txt", :closed_after_write)
+      :misnamed_file => change_to("ba.txt", :created)
+      :other_write => change_to("1.part", :written)
+    })
+
+    _ = @catch_up()
+    _ = tasks.sleep(10ms)
+  }
+}
+
+fn Watcher.hear(edit self, kind: unix.ChangeKind, is_lost: Bool) {
+  @note(
+    if is_lost { unix.Change { id: -1, kind: :events_lost } } else { change_to("LH.txt", kind) }
+  )
+}
+
+test "a file is withdrawn just when its name has been free for 250 ms, whatever others do" (
+  noises: Noises,
+  absences: Absences,
+  is_removal_lost: Bool,
+) {
+  sim.set_max_delay(0ms)  // So only the steps take time.
+  io.make_folders("drop")
+  for name in ["BA.txt", "LH.txt"] { io.save("drop/{name}", "END") }
+  var watcher = new_watcher()
+  watcher.first_look()
+
+  for (free, taken) in absences {
+    io.rename("drop/LH.txt", "aside")
+    watcher.hear(:moved_away, free.is_lost)
+    watcher.endure(noises, free.steps)
+    expect watcher.board.schedules.has("LH")
+
+    io.rename("aside", "drop/LH.txt")
+    watcher.hear(:moved_here, taken.is_lost)
+    watcher.endure(noises, taken.steps)
+  }
+
+  io.remove("drop/LH.txt")
+  watcher.hear(:removed, is_removal_lost)
+  watcher.endure(noises, 25)
+  expect watcher.board.schedules.has("LH")
+  watcher.endure(noises, 1)
+  expect watcher.board.schedules.keys() == ["BA"]
 }
 
 test "only an airline's file that's at rest is read, and at most 1 MiB of it" {

@@ -249,6 +249,22 @@ def finished_uploads_raise_no_alarm():
         assert not alarms, f"{len(alarms)} false alarms"
 
 
+def a_file_is_removed_during_a_flood():
+    with watching():
+        write("drop/LH.txt", "END\n")
+        wait_for_report({"LH": []})
+        flood = ["timeout", "10", "dd", "if=/dev/zero", "bs=16"]
+        writers = [subprocess.Popen([*flood, f"of=drop/{n}.part"]) for n in range(3)]
+        try:
+            time.sleep(1)
+            os.remove("drop/LH.txt")
+            wait_until(lambda: "LH" not in reports()[-1][0], "LH went on counting", seconds=2)
+        finally:
+            for writer in writers:
+                writer.terminate()
+                writer.wait()
+
+
 def the_working_folder_is_removed():
     with watching(".", cwd="drop") as watcher:
         os.rmdir("drop")
@@ -368,6 +384,7 @@ def main():
     finally:
         watcher.kill()
     finished_uploads_raise_no_alarm()
+    a_file_is_removed_during_a_flood()
     the_working_folder_is_removed()
     the_folder_goes_in_every_way()
     a_day_far_beyond_any_airport()
