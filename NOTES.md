@@ -35,7 +35,8 @@
 - The log has a recheck's offers after its breaches, by time and then by flight, and not by airline.
 - A file that's closed, renamed into place or linked into place is read at once. If it's still open then, it's only called "still being written" once it has stayed so for 250 ms. A new name that isn't yet a complete file gets as long.
 - An open file is tried again after 2 ms, and then less and less often, down to every 250 ms. An unreadable one is tried every 250 ms.
-- A removal takes effect once the name has been free for 250 ms, so that replacing a file doesn't give a report without it.
+- A removal takes effect once the name has been free for 250 ms, so that replacing a file doesn't give a report without it. One that leaves the folder empty takes up to 200 ms longer.
+- While writers flood the folder so that the kernel drops changes, a name that's free at each check is taken to have stayed free. A check then takes about 200 ms, so a removal takes about half a second.
 - A misnamed file's coming or going is reported after 250 ms, or in any report that comes sooner. One that has gone stays listed while an airline's file is in its first 250 ms and hasn't been judged, since that may be the same file. A file that's renamed during a check may be in that one report under both names. One that's renamed twice during the first check may be under neither, and a running watcher then reports again.
 - Giving an airline's file a wrong name is a removal, so a report that comes within those 250 ms still counts the version that was read under the right name.
 - A file that's rewritten through another hard link is found within about a second, by its size or time.

@@ -184,12 +184,12 @@ pub fn Agenda.plan_retry(edit self, airline: Airline, finding: Finding, now: Mon
   }
 }
 
-// Makes these files due now. It forgets which were open or gone, since that may have changed.
+// Makes these files due now. It forgets which were open, since their closes may have been lost. It
+// keeps when each went, or a flood that loses changes again and again would put off every removal.
 pub fn Agenda.start_over(edit self, airlines: [Airline], now: MonotonicTime) {
   claim every airline in airlines { @is_due_by(airline, now) }
 
   @unclosed.clear()
-  @gone_since.clear()
   for airline in airlines { @due_at[airline] = now }
 }
 
