@@ -73,6 +73,11 @@ test "a file that's cut short anywhere is refused" {
   expect parse("BA", whole_file.bytes[..each(0..whole_file.size)]) is none
 }
 
+test "a file with byte order marks that's cut short anywhere is refused" {
+  marked = "\u{feff}{whole_file.replace("\n", "\n\u{feff}")}"
+  expect parse("BA", marked.bytes[..each(0..marked.size)]) is none
+}
+
 test "a file that goes on after END is refused" {
   expect parse("BA", "{whole_file}\n08:00 DEP BA3\n") is none
 }
@@ -171,4 +176,19 @@ test "a file is read just as it would be without its comments" (
 
   expect parse("BA", commented) == parse("BA", plain)
   expect parsed(concat([commented, "END"])) == parsed("{plain}END")
+}
+
+test "a file is read just as it would be without a byte order mark at the start of any line" (
+  rows: List<(Bool, Entry, List<Piece>?, LineEnd)>,
+) {
+  var plain = List<u8>(), marked = List<u8>()
+  for (has_mark, entry, pieces, line_end) in rows {
+    if has_mark and (plain.is_empty() or plain.ends_with("\n")) { marked.extend("\u{feff}") }
+    line = concat([entry.text, pieces.map(each => comment_of(each)) else [], line_end.text])
+    plain.extend(line)
+    marked.extend(line)
+  }
+
+  expect parse("BA", marked) == parse("BA", plain)
+  expect parsed(concat([marked, "\n\u{feff}END"])) == parsed(concat([plain, "\nEND"]))
 }

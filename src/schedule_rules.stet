@@ -20,13 +20,14 @@ pub spec fn is_read_from(schedule: Schedule, contents: [u8]) -> Bool {
     }
 }
 
-// A file's lines. The one at index 0 is line 1.
+// A file's lines, each without the byte order mark that it may begin with. The one at index 0 is
+// line 1.
 pub spec fn lines_of(contents: [u8]) -> List<List<u8>> {
-  if contents.starts_with([0xef, 0xbb, 0xbf]) {
-    contents[3..].parts('\n')
-  } else {
-    contents.parts('\n')
-  }
+  contents.parts('\n').map(line => without_mark(line))
+}
+
+spec fn without_mark(line: [u8]) -> List<u8> {
+  if line.starts_with([0xef, 0xbb, 0xbf]) { line[3..] } else { line }
 }
 
 // A line's comment runs from its first # to its end, and its entry is what comes before that.
