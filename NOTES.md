@@ -19,11 +19,12 @@
 13. Offers change no file, count, breach line or exit status, and aren't remembered.
 14. A flight that's only mentioned in a comment never counts.
 15. A comment never hides a mistake that comes before it: the line is still listed, under its own number.
+16. A line that begins with just one byte order mark is judged as it would be without it.
 
 ## Other rules
 - Flights in the same minute are ordered by airline code, then flight number and its letter, then arrival before departure. That decides which of them is beyond a limit, which has to move, and which gets its offer first.
 - A flight may arrive once and depart once. If a file repeats one, even at another time, the first line counts and the later one is a bad line.
-- Outside a comment, a carriage return counts as a space. A byte order mark is ignored.
+- Outside a comment, a carriage return counts as a space.
 - If a line has a mistake before its comment, and also text after a carriage return in it, it's listed once, for that mistake.
 - A flight whose line is bad only for its comment isn't counted, so a later line with that flight and direction isn't a repeat.
 - A NUL byte holds a file up even if it's in a comment, since it may be a gap where flights belong.

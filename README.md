@@ -45,6 +45,7 @@ Offers are only advice. They change no file, count, breach line or exit status, 
 - A file is named for its airline's IATA or ICAO code, in capitals: `BA.txt`, `U2.txt`, `RYR.txt`. Removing a file withdraws its movements.
 - A file is misnamed if its name ends in `.txt`, in any mix of capitals, doesn't begin with a dot, and isn't an airline's. A subfolder never is. It's never read, but every report has a line such as `Misnamed file, not counted: lh.txt`. These come between the bad lines and the breaches, in the order of the names' bytes, with `?` for each byte that isn't printable ASCII.
 - Each line is `HH:MM`, `ARR` or `DEP`, and one of that airline's flights, in any order of time. Blank lines are allowed.
+- One byte order mark at the very start of a line is ignored, as where two exports are joined. A second, or one anywhere else before a comment, makes a bad line.
 - A comment runs from a line's first `#` to its end. It may have a line of its own or end any line, as in `08:00 ARR LH1 # was 07:58` or `END # 1 movement`. It needs no space before it, so `BA1#2` is flight BA1. It may be empty, needn't be UTF-8, and isn't shown in the report or the log.
 - What comes before the `#` is judged as it would be without the comment, so `07:00 ARR # BA2` is a bad line. A flight or an `END` inside a comment is only text.
 - Only a line feed ends a line, or counts in its number. A comment with anything but white space after a carriage return makes its whole line bad, since an editor shows that text as a line of its own. On the closing `END` or after it, that holds the file up.
@@ -75,7 +76,7 @@ For any files and any limits:
 
 - **Reading.** A file is used only if it had no writer just before its read and just after it, and had the same size, time and identity at both. Only airlines' files are read, and only in that way. No read takes more than 1 MiB.
 - **Whole files.** A file that's read gives a schedule if and only if it ends with `END` and has no NUL byte. Comments and blank lines may follow the `END`. If a file with no bad lines is cut short or has gaps, what's left is refused, or still has all of its flights.
-- **Lines.** A line counts, as the movement that it spells, if and only if it's well formed, is that airline's, and doesn't repeat the flight and direction of an earlier line that counts. Every other line is listed as bad under its own number, except for blank lines, lines with only a comment and the closing `END`. No good line is listed.
+- **Lines.** A line counts, as the movement that it spells, if and only if it's well formed, is that airline's, and doesn't repeat the flight and direction of an earlier line that counts. Every other line is listed as bad under its own number, except for blank lines, lines with only a comment and the closing `END`. No good line is listed. All of this, and `END`, is judged without the one byte order mark that a line may begin with.
 - **Comments.** A flight that's only in a comment never counts, and a line that would be bad without its comment is still listed. A comment changes nothing else about which lines count, unless it has text after a carriage return. That makes its line bad, even if the line is otherwise blank or is the closing `END`.
 - **Replacing.** A complete file replaces all of its airline's movements and no other's, one that stays missing withdraws them, and one that's held up changes none. Nothing else changes what counts. No flight's arrival or departure is counted twice under one airline code.
 - **Windows.** A window's arrivals, departures or total are a breach if and only if they exceed their limit. Each breach comes once, hours before quarters and then in order of time. If there's none, no sixty or fifteen minutes of the day hold too many of the flights that count.

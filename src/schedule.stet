@@ -54,9 +54,7 @@ pub fn parse(airline: Airline, contents: [u8]) -> Schedule? {
 
   if contents.has(0) { return none }
 
-  unmarked = contents.strip_prefix("\u{feff}") else contents
-  lines = unmarked.split('\n').map(parse_line)
-  prove unmarked.parts('\n') == lines_of(contents)
+  lines = split_lines(contents).map(parse_line)
   prove lines.size == lines_of(contents).size
   prove every at, line in lines_of(contents) {
     (lines[at] is :blank) == is_blank(line) and (lines[at] is :end) == is_end(line)
@@ -67,6 +65,14 @@ pub fn parse(airline: Airline, contents: [u8]) -> Schedule? {
 
   proof lines_agree(lines_of(contents), lines, last, airline)
   collect(airline, lines[..last])
+}
+
+// An export's byte order mark ends up on a later line if anything is put in front of it.
+fn split_lines(contents: [u8]) -> List<[u8]> {
+  claim result.size == lines_of(contents).size
+  claim every at, line in lines_of(contents) { result[at] == line }
+
+  contents.split('\n').map(line => line.strip_prefix("\u{feff}") else line)
 }
 
 fn collect(airline: Airline, lines: [Line]) -> Schedule {

@@ -18,15 +18,12 @@ proof fn cut_keeps_good_lines(airline: Airline, contents: [u8], size: Int) {
     return
   }
 
-  // With or without a byte order mark, what's left has the whole file's first lines.
-  if contents.starts_with([0xef, 0xbb, 0xbf]) and size >= 3 {
-    cut_lines(contents[3..], size - 3)
-  } else {
-    cut_lines(contents, size)
-  }
-
-  prove is_cut_of(part, whole)
+  // What's left has the whole file's first lines. Its last is END or blank, so the cut wasn't
+  // inside a byte order mark.
   last = range_list(0, part.size).find_where(at => is_last_end(part, at)) else return
+  cut_lines(contents, size)
+  cut_outside_mark(contents[..size].parts('\n')[part.size - 1], contents.parts('\n')[part.size - 1])
+  prove is_cut_of(part, whole)
   cut_after_end(part, whole, last, airline)
 }
 
@@ -44,6 +41,11 @@ proof fn cut_lines(bytes: [u8], size: Int) {
 
   end = bytes.find_or_end('\n')
   if end < size { cut_lines(bytes[end + 1..], size - end - 1) }
+}
+
+proof fn cut_outside_mark(part: [u8], whole: [u8]) {
+  require part.is_prefix_of(whole), is_blank(without_mark(part)) or is_end(without_mark(part))
+  claim without_mark(part).is_prefix_of(without_mark(whole))
 }
 
 proof fn cut_after_end(part: [List<u8>], whole: [List<u8>], last: Int, airline: Airline) {
