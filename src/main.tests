@@ -430,6 +430,21 @@ test "a file that can't be read is tried again until it can" with scenarios {
   })
 }
 
+test "a change of mode is reported just if the file can no longer be read" with scenarios {
+  with_watcher(process => on_host(() => {
+    for mode in [0o600, 0, 0o644] {
+      file_details.chmod("drop/BA.txt", mode)
+      wait(1s)
+    }
+
+    expect all_reports(process.stdout()) == [
+      clear("BA 1"),
+      clear("BA 1\nBA.txt can't be read (access is denied), so its last complete version counts"),
+      clear("BA 1"),
+    ]
+  }))
+}
+
 test "a file that's rewritten at any point of the first check ends up counted" with scenarios {
   with_files([("drop/BA.txt", "07:00 ARR BA1\nEND\n")], () => {
     operation = each(1..=40)
