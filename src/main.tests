@@ -971,7 +971,15 @@ table Place | path: Path {
 }
 
 type Thing = schedule | unfinished | folder | full_folder | link
-type Edit = put(Thing, Place) | rename(Place, Place) | remove(Place) | fill(Place) | pause(Stay)
+
+type Edit =
+  | put(Thing, Place)
+  | rename(Place, Place)
+  | remove(Place)
+  | fill(Place)
+  | set_readable(Place, Bool)
+  | pause(Stay)
+
 type Edits = List<List<Edit>> where it.size <= 4 and it.all(burst => burst.size <= 5)
 
 fn kind_at(place: Place) -> system.FileKind? {
@@ -1003,6 +1011,10 @@ fn make_edit(change: Edit) {
     :fill(place) => if kind_at(place) is some(:folder) {
       io.make_folders("{place.path}/KL.txt")
       for name in ["AF.txt", "af.txt"] { io.save("{place.path}/{name}", "END\n") }
+    }
+    :set_readable(place, is_readable) => if kind_at(place) is some(:file) {
+      wait(10ms)  // So the watcher has seen what came before.
+      file_details.chmod(place.path, if is_readable { 0o644 } else { 0 })
     }
     :pause(stay_ms) => wait(Duration.from_ms(stay_ms))
   }
