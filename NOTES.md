@@ -41,6 +41,7 @@
 - A misnamed file's coming or going is reported after 250 ms, or in any report that comes sooner. One that has gone stays listed while an airline's file is in its first 250 ms and hasn't been judged, since that may be the same file. A file that's renamed during a check may be in that one report under both names. One that's renamed twice during the first check may be under neither, and a running watcher then reports again.
 - Giving an airline's file a wrong name is a removal, so a report that comes within those 250 ms still counts the version that was read under the right name.
 - A file that's rewritten through another hard link is found within about a second, by its size or time.
+- A change of a file's mode or owner only brings a report if it changes whether the file can be read.
 - Every complete file gets a recheck, even if it's unchanged. Files that land together may share one, and one file may get two.
 - Symbolic links, pipes and subfolders are never read, but a link or a pipe can be misnamed. Any of them that has an airline's name is reported as a file that can't be read, until it goes. A name that begins with a dot is ignored without a warning.
 - Nothing is saved. After a restart, an airline whose file is incomplete has no movements until a complete one lands.

@@ -125,6 +125,10 @@ pub fn DropFolder.check_not_remade(self) {
   if creation_time(@open()) != @created { fail FolderReplaced {} }
 }
 
+pub fn DropFolder.may_read(self, airline: Airline) -> Bool {
+  FileInfo.check_access("{@path}/{file_name(airline)}", :read) is :done
+}
+
 // Returns none if the system doesn't say.
 fn creation_time(folder: io.Folder) -> Int? {
   match FileInfo.id_of(folder.handle) {

@@ -37,6 +37,7 @@ claim never uses files except [
   io.list,
   io.Folder.open_to_read,
   io.Folder.stat,
+  FileInfo.check_access,
   FileInfo.id_of,
   FileInfo.read_folder,
   FileInfo.read_names,

@@ -1013,7 +1013,6 @@ fn make_edit(change: Edit) {
       for name in ["AF.txt", "af.txt"] { io.save("{place.path}/{name}", "END\n") }
     }
     :set_readable(place, is_readable) => if kind_at(place) is some(:file) {
-      wait(10ms)  // So the watcher has seen what came before.
       file_details.chmod(place.path, if is_readable { 0o644 } else { 0 })
     }
     :pause(stay_ms) => wait(Duration.from_ms(stay_ms))

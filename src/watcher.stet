@@ -121,6 +121,11 @@ fn Watcher.note(edit self, change: unix.Change) {
       name = system.decode_file_name(change.name)
       if drop_folder.airline_of(name) is some(airline) {
         @agenda.note(airline, change.kind, Clock.monotonic())
+
+        // A new mode or owner is only news if it locks the watcher out.
+        if change.kind is :metadata_changed and not @folder.may_read(airline) {
+          @agenda.look_later(airline, Clock.monotonic())
+        }
       } else if change.kind is :closed_after_write | :moved_here {
         event_log.log_ignored(name)
       }
