@@ -1,7 +1,7 @@
 # Notes
 
 ## Open questions
-- Should a comment at the end of a line be ignored even if it has text after a carriage return? The ticket for such comments lets them hold any text, but an editor shows that text as a line of its own, which may be a flight. So rule 7 is kept: the line is bad, and if it's the closing `END`, the file is held up.
+- Should a running watcher report a file that a program has opened for writing, but hasn't yet written to? `--once` calls it "still being written", so rule 17 asks for that. But Linux doesn't tell the watcher of the opening, and asking about every file each second takes a lease on it, which can stall both the watcher and a file server. The same flights count either way, so it's left as a limit in README.md.
 
 ## Rules that must always hold
 1. A window is reported if and only if its arrivals, departures or total exceed its limit. That goes for every sixty minutes and every fifteen, whichever minute they start at.
@@ -20,6 +20,7 @@
 14. A flight that's only mentioned in a comment never counts.
 15. A comment never hides a mistake that comes before it: the line is still listed, under its own number.
 16. A line that begins with just one byte order mark is judged as it would be without it.
+17. Within README.md's limits, soon after the changes stop, a running watcher's last report says what `--once` would, except that a held-up file's last complete version counts. If its folder has gone, it exits with 2.
 
 ## Other rules
 - Flights in the same minute are ordered by airline code, then flight number and its letter, then arrival before departure. That decides which of them is beyond a limit, which has to move, and which gets its offer first.

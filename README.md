@@ -48,11 +48,11 @@ Offers are only advice. They change no file, count, breach line or exit status, 
 - One byte order mark at the very start of a line is ignored, as where two exports are joined. A second, or one anywhere else before a comment, makes a bad line.
 - A comment runs from a line's first `#` to its end. It may have a line of its own or end any line, as in `08:00 ARR LH1 # was 07:58` or `END # 1 movement`. It needs no space before it, so `BA1#2` is flight BA1. It may be empty, needn't be UTF-8, and isn't shown in the report or the log.
 - What comes before the `#` is judged as it would be without the comment, so `07:00 ARR # BA2` is a bad line. A flight or an `END` inside a comment is only text.
-- Only a line feed ends a line, or counts in its number. A comment with anything but white space after a carriage return makes its whole line bad, since an editor shows that text as a line of its own. On the closing `END` or after it, that holds the file up.
+- Only a line feed ends a line, or counts in its number. A comment with anything but white space after a carriage return makes its whole line bad, since an editor shows that text as a line of its own. On the closing `END` or after it, that holds the file up. No other character in a comment is taken to start a new line.
 - A file can be up to 1 MiB, which is room for over 50,000 movements. A larger one can't be read.
 - The last line is `END`. While a file lacks it, is open for writing or can't be read, the airline's last complete version counts, and the report says so. The same goes for a file with a NUL byte, which is what a gap in an upload looks like. So save it as ASCII or UTF-8, and not as UTF-16.
 
-Upload under a name that doesn't end in `.txt`, such as `BA.txt.part`, and then rename it. Or truncate the file and write it, as `cp` does. Don't overwrite it without truncating, as `rsync --inplace` does: the old `END` stays, so a writer that dies leaves a mixture that looks whole. If the file is another user's and the watcher isn't root, Linux won't say whether it's open. Such a mixture can then also be read in mid-write, and `touch -c -m` on a finished file holds it up until it's uploaded again.
+Upload under a name that doesn't end in `.txt`, such as `BA.txt.part`, and then rename it. Or truncate the file and write it, as `cp` does. Don't overwrite it without truncating, as `scp` and `rsync --inplace` do: the old `END` stays, so a writer that dies leaves a mixture that looks whole. So with `scp`, upload under another name and then rename. If the file is another user's and the watcher isn't root, Linux won't say whether it's open. Such a mixture can then also be read in mid-write, and `touch -c -m` on a finished file holds it up until it's uploaded again.
 
 Run the watcher on the machine whose disk holds the folder, since Linux doesn't report other machines' changes to a network mount.
 
@@ -64,6 +64,7 @@ Run the watcher on the machine whose disk holds the folder, since Linux doesn't 
 - A bad line doesn't void its file. The other lines count, and every report lists the bad one until it's mended.
 - Another user's file waits for its close for as long as it takes, and the report shows it as still being written.
 - A finished upload is counted within milliseconds if the watcher is idle. One that's overwritten while the watcher is busy, as with a long recheck or a slow reader of its reports, may be missed. If the next upload then dies, an older version counts as the last complete one. The same goes for the first 250 ms of another user's file that's put in place by a hard link.
+- A running watcher doesn't hear that a file has been opened for writing until something is written, nor of a change of mode that's made through another hard link. It goes on counting that file with no warning, where `--once` holds it up.
 - Two codes are two airlines, so an airline must send under just one. A flight that's in both `BA.txt` and `BAW.txt` counts twice.
 - The files don't say which aircraft flies what, so each movement is placed on its own, even where one flight both arrives and departs. An offer may put its departure before its arrival.
 - The offers aren't always the fewest possible moves.
@@ -82,7 +83,7 @@ For any files and any limits:
 - **Windows.** A window's arrivals, departures or total are a breach if and only if they exceed their limit. Each breach comes once, hours before quarters and then in order of time. If there's none, no sixty or fifteen minutes of the day hold too many of the flights that count.
 - **Flights.** A breach's flights are exactly those beyond the limit, in order of scheduled time and then of flight.
 - **Misnamed files.** A name is taken as misnamed if and only if it fits the rule above. Every report has a line for each one that was found when the folder was last listed, in order and in printable ASCII. That a name leaves the report once its file has gone, and that a rename never leaves a report silent about both names, is only tested.
-- **Reports.** Each report has just the breaches of the schedules that count at that moment, by the limits that were given, and the number of windows that they're in. It has a line for each bad line and each file that's held up. Once the watcher has found that any of this has changed, it prints a report before it waits again.
+- **Reports.** Each report has just the breaches of the schedules that count at that moment, by the limits that were given, and the number of windows that they're in. It has a line for each bad line and each file that's held up. Once the watcher has found that any of this has changed, it prints a report before it waits again. The exceptions are a file that has only just gone, and a holdup of one that has only just landed, which get another look first.
 - **Offers.** With `--offers`, each report has a line for just the movements that have to move, by the rules above, with the nearest free time of each that has one. The lines are in order, and the totals and the warning are right. Without it, there are no such lines.
 - **Taking offers.** If every offer is taken and each movement with no free time is withdrawn, no sixty or fifteen minutes of the day hold too many of the flights that count. Only a movement that's named as beyond a limit has to move. If one offer is taken and nothing else changes, its line goes, and every other movement keeps its offer or still has none.
 - **Exit status.** `--once` prints one report, with no time in it, and exits with 0 if that has no breach, bad line, held-up file or misnamed file, and otherwise with 1. If it fails on the way, it exits with 2.
@@ -93,11 +94,11 @@ It isn't proved that the program never panics or runs out of memory. A few index
 
 ## What's only tested
 
-- Finding files and noticing changes. That includes waiting 250 ms after a removal, trying a held-up file again, and stopping when the folder is removed or its path leads to another.
+- Finding files and noticing changes. That includes counting a finished upload at once and with no false alarm, waiting 250 ms after a removal, trying a held-up file again, ending up with the report that `--once` would give, and stopping when the folder is removed or its path leads to another.
 - That a file as large as 1 MiB is accepted, and how long the offers take.
 - Matching options to their names, and refusing a wrong option.
 - The "Movements counted" line. The reason that's given for a bad line or a held-up file, and the order of those lines. Whether a held-up file's line rightly says that its last complete version counts.
-- That a comment doesn't change a bad line's reason, and stays out of the report and the log.
+- That a comment or a byte order mark doesn't change a bad line's reason, and that a comment stays out of the report and the log.
 - The log.
 
-The tests compare the breaches and the offers with slow models, and the whole report with a model while three airlines write, rename, link, remove and abandon their files at once. They change a file during its read, rename one at each point of a check, draw misnamed files and mixed line ends, and compare files with and without their comments. They run the real program while six airlines write at once, a writer dies, a file is renamed to and fro, and the kernel drops events. They check its offers for a full file of 1 MiB. Another user's files are only tested on a simulated disk.
+The tests compare the breaches and the offers with slow models, and the whole report with a model while three airlines write, rename, link, remove and abandon their files at once. They change a file during its read, rename one at each point of a check, draw misnamed files and mixed line ends, and compare files with and without their comments and byte order marks. They draw uploads whose closes are slow, removals amid other writers, and changes after which the last report has to match `--once`. They run the real program while six airlines write at once, a writer dies, a file is renamed to and fro, writers flood the folder, the kernel drops events, and the folder is taken away. They check its offers for a full file of 1 MiB. Another user's files are only tested on a simulated disk.
