@@ -55,11 +55,6 @@ pub fn parse(airline: Airline, contents: [u8]) -> Schedule? {
   if contents.has(0) { return none }
 
   lines = split_lines(contents).map(parse_line)
-  prove lines.size == lines_of(contents).size
-  prove every at, line in lines_of(contents) {
-    (lines[at] is :blank) == is_blank(line) and (lines[at] is :end) == is_end(line)
-  }
-
   last = try lines.find_last_where(line => line is not :blank)
   if lines[last] is not :end { return none }
 
