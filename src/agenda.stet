@@ -196,6 +196,7 @@ pub fn Agenda.start_over(edit self, airlines: [Airline], now: MonotonicTime) {
 // A file that has only just been created may have writes that haven't been reported yet.
 pub fn Agenda.seems_open(self, airline: Airline, now: MonotonicTime) -> Bool {
   claim if @unclosed.has(airline) { result }
+  claim if result { @unclosed.has(airline) or @is_landing(airline) }
 
   is_new = @landings.get(airline) is some(landing)
     and landing.is_only_created
