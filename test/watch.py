@@ -341,6 +341,20 @@ def the_largest_files_with_comments():
     assert outcome.stdout == b"Movements counted: BA 29800, LH 1\nWindows over a limit: 0\n\n"
 
 
+def the_largest_files_with_marks():
+    """One has a byte order mark on every line, and the other is nearly all blank lines with one."""
+    os.mkdir("marks")
+    many = contents(schedule("BA", 50_000, "largest")).replace("\n", "\n\ufeff").encode()
+    assert (1 << 20) - 20_000 < len(many) <= 1 << 20
+    for name, data in [("BA", many), ("LH", "\ufeff\n".encode() * ((1 << 18) - 1) + b"END\n")]:
+        with open(f"marks/{name}.txt", "wb") as file:
+            file.write(data)
+    limits = ["--hour", "9000/9000/9000", "--quarter", "9000/9000/9000"]
+    outcome = subprocess.run([COMMAND[0], "marks", *limits, "--once"], capture_output=True)
+    assert outcome.returncode == 0
+    assert outcome.stdout == b"Movements counted: BA 50000, LH 0\nWindows over a limit: 0\n\n"
+
+
 def check_offers(schedules, reach):
     shutil.rmtree("drop")
     os.mkdir("drop")
@@ -390,6 +404,7 @@ def main():
     a_day_far_beyond_any_airport()
     the_largest_file()
     the_largest_files_with_comments()
+    the_largest_files_with_marks()
     offers_on_a_busy_day()
     offers_for_the_largest_file()
 
