@@ -45,12 +45,13 @@ Offers are only advice. They change no file, count, breach line or exit status, 
 - A file is named for its airline's IATA or ICAO code, in capitals: `BA.txt`, `U2.txt`, `RYR.txt`. Removing a file withdraws its movements.
 - A file is misnamed if its name ends in `.txt`, in any mix of capitals, doesn't begin with a dot, and isn't an airline's. A subfolder never is. It's never read, but every report has a line such as `Misnamed file, not counted: lh.txt`. These come between the bad lines and the breaches, in the order of the names' bytes, with `?` for each byte that isn't printable ASCII.
 - Each line is `HH:MM`, `ARR` or `DEP`, and one of that airline's flights, in any order of time. Blank lines are allowed.
+- A flight may arrive once and depart once. If a line repeats the flight and direction of an earlier line that counts, even at another time, it's a bad line.
 - One byte order mark at the very start of a line is ignored, as where two exports are joined. A second, or one anywhere else before a comment, makes a bad line.
 - A comment runs from a line's first `#` to its end. It may have a line of its own or end any line, as in `08:00 ARR LH1 # was 07:58` or `END # 1 movement`. It needs no space before it, so `BA1#2` is flight BA1. It may be empty, needn't be UTF-8, and isn't shown in the report or the log.
 - What comes before the `#` is judged as it would be without the comment, so `07:00 ARR # BA2` is a bad line. A flight or an `END` inside a comment is only text.
 - Only a line feed ends a line, or counts in its number. A comment with anything but white space after a carriage return makes its whole line bad, since an editor shows that text as a line of its own. On the closing `END` or after it, that holds the file up. No other character in a comment is taken to start a new line.
 - A file can be up to 1 MiB, which is room for over 50,000 movements. A larger one can't be read.
-- The last line is `END`. While a file lacks it, is open for writing or can't be read, the airline's last complete version counts, and the report says so. The same goes for a file with a NUL byte, which is what a gap in an upload looks like. So save it as ASCII or UTF-8, and not as UTF-16.
+- The last line is `END`. While a file lacks it, is open for writing or can't be read, the airline's last complete version counts, and the report says so. The same goes for a file with a NUL byte anywhere, even in a comment, since that is what a gap in an upload looks like. So save it as ASCII or UTF-8, and not as UTF-16.
 
 Upload under a name that doesn't end in `.txt`, such as `BA.txt.part`, and then rename it. Or truncate the file and write it, as `cp` does. Don't overwrite it without truncating, as `scp` and `rsync --inplace` do: the old `END` stays, so a writer that dies leaves a mixture that looks whole. So with `scp`, upload under another name and then rename. If the file is another user's and the watcher isn't root, Linux won't say whether it's open. Such a mixture can then also be read in mid-write, and `touch -c -m` on a finished file holds it up until it's uploaded again.
 
@@ -58,7 +59,7 @@ Run the watcher on the machine whose disk holds the folder, since Linux doesn't 
 
 ## Limits
 
-- The folder is one day. No window crosses midnight, so 23:50 and 00:10 never share one, and one set of limits holds all day.
+- The folder is one day. No window crosses midnight, so the last hour starts at 23:00, the last quarter starts at 23:45, and 23:50 and 00:10 never share a window. One set of limits holds all day.
 - A file has `END` and no checksum. So a mixture that ends with an old `END` passes for whole, and so does an upload that dies just after a stray `END`.
 - Other names, such as `LH.txt.part` and `LH.csv`, are only in the log. So a report can be clean while flights wait under one of them.
 - A bad line doesn't void its file. The other lines count, and every report lists the bad one until it's mended.
