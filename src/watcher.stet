@@ -120,7 +120,7 @@ fn Watcher.note(edit self, change: unix.Change) {
     else => {
       name = system.decode_file_name(change.name)
       if drop_folder.airline_of(name) is some(airline) {
-        @agenda.note(airline, change.kind, Clock.monotonic())
+        @agenda.note_change(airline, change.kind, Clock.monotonic())
 
         // A new mode or owner is only news if it locks the watcher out.
         if change.kind is :metadata_changed and not @folder.may_read(airline) {
@@ -229,12 +229,11 @@ fn Watcher.look_at_due_files(edit self) -> Bool {
   // only just gone, or is held up and has only just landed.
   claim after drop_folder.look(_, airline, _) returned found {
     Board.update(airline: airline, finding: found) returned _
-      or (found is :missing and Agenda.has_settled(airline: airline) returned false)
-      or (found is :held_up(_) and Agenda.is_too_soon(airline: airline) returned true)
+      or (found is not :complete(_) and Agenda.note_look(airline: airline) returned :too_soon)
   }
 
   claim before Board.update(_, airline, found) {
-    if found is :missing { last Agenda.has_settled(_, airline, true, _) returned true }
+    last Agenda.note_look(_, airline, found, _) returned :stands
   }
 
   claim if succeeds {
@@ -254,11 +253,8 @@ fn Watcher.look_at_due_files(edit self) -> Bool {
 
     @remember_stat(folder, airline)
     finding = drop_folder.look(folder, airline, @agenda.seems_open(airline, Clock.monotonic()))
-    now = Clock.monotonic()
-    has_settled = @agenda.has_settled(airline, finding is :missing, now)
-    is_too_soon = @agenda.is_too_soon(airline, finding, now)
-    @agenda.plan_retry(airline, finding, now)
-    if has_settled and not is_too_soon and @board.update(airline, finding) {
+    verdict = @agenda.note_look(airline, finding, Clock.monotonic())
+    if verdict is :stands and @board.update(airline, finding) {
       event_log.log_finding(airline, finding)
       has_news = true
     }
