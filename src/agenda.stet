@@ -8,7 +8,7 @@
 // 4. `note_look` says whether the finding stands, and so goes on the board and into a report. If it
 //    came too soon, or may clear by itself, the file is made due again.
 import unix { ChangeKind }
-import ./drop_folder { Finding }
+import ./airline_file { Finding }
 import ./flight { Airline }
 
 // How long a change that may be only half done is kept out of the reports. That's a removal, a

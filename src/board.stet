@@ -1,6 +1,6 @@
 // The schedule that counts now for each airline, and the files that can't be used yet.
+import ./airline_file { Finding, Holdup }
 import ./day { Day, is_in_report_order }
-import ./drop_folder { Finding, Holdup }
 import ./flight { Airline }
 import ./movement { Movement }
 import ./schedule { Schedule, has_no_repeats, is_repeat }

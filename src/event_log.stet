@@ -1,8 +1,9 @@
 // What the watcher writes to its log.
 import logging
 import system
+import ./airline_file { Finding }
 import ./breaches { Breach, is_in_order }
-import ./drop_folder { Finding, file_name }
+import ./file_names { file_name }
 import ./flight { Airline }
 import ./movement { clock_time }
 import ./offers { Advice }

@@ -3,8 +3,8 @@ import file_watch
 import io
 import logging
 import ./agenda { Agenda }
+import ./airline_file
 import ./board { Board }
-import ./drop_folder
 import ./limits { Capacity, Limits }
 import ./movement { Minute }
 import ./outcome { are_breaches_on, cover_latest_listing, is_advice_on, is_latest }
@@ -32,7 +32,7 @@ claim before io.write_stdout(bytes) {
 // A file's bytes are only read at rest. A function that's listed here may do anything, so the only
 // one of ours is `read_at_rest`, which has its own rules. None of the others gives a file's bytes.
 claim never uses files except [
-  drop_folder.read_at_rest,
+  airline_file.read_at_rest,
   io.stat,
   io.list,
   io.Folder.open_to_read,
@@ -46,15 +46,15 @@ claim never uses files except [
 ]
 
 // Only a look reads, so it's always an airline's file, and the agenda says whether it seems open.
-claim never uses drop_folder.read_at_rest except [drop_folder.look]
+claim never uses airline_file.read_at_rest except [airline_file.look]
 
-claim before drop_folder.look(_, airline, guess) {
+claim before airline_file.look(_, airline, guess) {
   last Agenda.seems_open(_, airline, _) returned guess
 }
 
 // The board takes in nothing but what a look found.
 claim before Board.update(_, airline, finding) {
-  last drop_folder.look(_, airline, _) returned finding
+  last airline_file.look(_, airline, _) returned finding
 }
 
 // The board starts empty, and is only ever what the latest update left.

@@ -3,7 +3,7 @@ import ./board { Board }
 import ./breaches { Breach, are_breaches_of }
 import ./counts { Measure }
 import ./day { Day, Span, Window, held_by, is_measured }
-import ./drop_folder { Names }
+import ./file_names { Names }
 import ./limits { Limits, limit_on }
 import ./movement { Minute, Movement, minutes_per_day }
 import ./offers { Advice, is_advice_for }
@@ -36,7 +36,7 @@ pub spec fn is_latest(shown: Board) -> Bool {
 
 // Whether these names include each misnamed file of the latest listing.
 pub spec fn cover_latest_listing(misnamed: Names) -> Bool {
-  last drop_folder.list(_) returned listing and misnamed.has_all(listing.misnamed)
+  last file_names.list(_) returned listing and misnamed.has_all(listing.misnamed)
 }
 
 // The harm that must never happen: a report with no breach, though some of the flights that count

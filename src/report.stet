@@ -1,7 +1,8 @@
 // Words the outcome of a recheck for the coordinators.
+import ./airline_file { Holdup }
 import ./board { Board }
 import ./breaches { Breach, is_in_order }
-import ./drop_folder { Holdup, Names, file_name }
+import ./file_names { Names, file_name }
 import ./flight { Airline }
 import ./movement { Minute, Movement, clock_time }
 import ./offers { Advice, Move }

@@ -5,10 +5,12 @@ import system
 import tasks
 import unix
 import ./agenda { Agenda }
+import ./airline_file
 import ./board { Board }
 import ./breaches
-import ./drop_folder { DropFolder, Names }
+import ./drop_folder { DropFolder }
 import ./event_log
+import ./file_names { Names }
 import ./flight { Airline }
 import ./limits { Limits }
 import ./movement { Minute }
@@ -77,7 +79,7 @@ pub fn watch(folder: Path, limits: Limits, reach: Minute?) {
 
 // A subfolder only matters if it takes an airline's name, and what's inside it never does.
 fn is_unwatched(path: [u8], is_folder: Bool) -> Bool {
-  path.has('/') or (is_folder and drop_folder.airline_of(system.decode_file_name(path)) is none)
+  path.has('/') or (is_folder and file_names.airline_of(system.decode_file_name(path)) is none)
 }
 
 fn Watcher.first_look(edit self) {
@@ -93,7 +95,7 @@ fn Watcher.first_look(edit self) {
 fn Watcher.start_over(edit self) {
   var airlines = @board.schedules.keys() + @board.holdups.keys()
   for entry in io.list(@folder.path) {
-    if drop_folder.airline_of(entry.name) is some(airline) {
+    if file_names.airline_of(entry.name) is some(airline) {
       airlines.push(airline)
     } else if entry.stat.kind is not :folder {
       event_log.log_ignored(entry.name)
@@ -113,17 +115,17 @@ fn Watcher.note(edit self, change: unix.Change) {
   match change.kind {
     :watch_ended => fail io.error(@folder.path, :missing)
     :events_lost => {
-      @folder.check_not_remade()
+      @folder.check_after_lost_changes()
       @start_over()
       @agenda.list_later(Clock.monotonic())
     }
     else => {
       name = system.decode_file_name(change.name)
-      if drop_folder.airline_of(name) is some(airline) {
+      if file_names.airline_of(name) is some(airline) {
         @agenda.note_change(airline, change.kind, Clock.monotonic())
 
         // A new mode or owner is only news if it locks the watcher out.
-        if change.kind is :metadata_changed and not @folder.may_read(airline) {
+        if change.kind is :metadata_changed and not airline_file.may_read(@folder.path, airline) {
           @agenda.look_later(airline, Clock.monotonic())
         }
       } else if change.kind is :closed_after_write | :moved_here {
@@ -131,7 +133,7 @@ fn Watcher.note(edit self, change: unix.Change) {
       }
 
       if change.kind is :created | :removed | :moved_here | :moved_away
-          and drop_folder.is_misnamed(change.name) {
+          and file_names.is_misnamed(change.name) {
         @agenda.list_later(Clock.monotonic())
       }
     }
@@ -141,14 +143,14 @@ fn Watcher.note(edit self, change: unix.Change) {
 // Linux reports a write only under the name that was opened, which may be another link to the file.
 fn Watcher.note_unreported_changes(edit self, folder: io.Folder) {
   for airline, stat in @stats {
-    if drop_folder.stat_of(folder, airline) != stat {
+    if airline_file.stat_of(folder, airline) != stat {
       @agenda.look_later(airline, Clock.monotonic())
     }
   }
 }
 
 fn Watcher.remember_stat(edit self, folder: io.Folder, airline: Airline) {
-  if drop_folder.stat_of(folder, airline) is some(stat) {
+  if airline_file.stat_of(folder, airline) is some(stat) {
     @stats[airline] = stat
   } else {
     @stats.swap_remove(airline)
@@ -175,7 +177,7 @@ fn Watcher.list_misnamed(edit self) -> Bool {
 
   // No name leaves the report unless that has every airline's file that was listed in its place.
   claim if succeeds {
-    last drop_folder.list(_) returned listing and every name: List<u8> {
+    last file_names.list(_) returned listing and every name: List<u8> {
       @misnamed.has(name)
         == (listing.misnamed.has(name)
           or ((old @misnamed).has(name)
@@ -184,7 +186,7 @@ fn Watcher.list_misnamed(edit self) -> Bool {
   }
 
   folder = @folder.open()
-  listing = drop_folder.list(folder)
+  listing = file_names.list(folder)
   for airline in listing.airlines {
     if not @has_looked_at(folder, airline) { @agenda.look_now(airline, Clock.monotonic()) }
   }
@@ -209,7 +211,7 @@ fn Watcher.accounts_for(self, airline: Airline) -> Bool {
 // Whether the last look at an airline's name was at the file that has it now.
 fn Watcher.has_looked_at(self, folder: io.Folder, airline: Airline) -> Bool {
   @stats.get(airline) is some(earlier)
-    and drop_folder.stat_of(folder, airline) is some(stat)
+    and airline_file.stat_of(folder, airline) is some(stat)
     and stat.is_same_file(earlier)
 }
 
@@ -227,7 +229,7 @@ fn Watcher.look_at_due_files(edit self) -> Bool {
 
   // Every file that's due is looked at, and the board takes in each finding, unless the file has
   // only just gone, or is held up and has only just landed.
-  claim after drop_folder.look(_, airline, _) returned found {
+  claim after airline_file.look(_, airline, _) returned found {
     Board.update(airline: airline, finding: found) returned _
       or (found is not :complete(_) and Agenda.note_look(airline: airline) returned :too_soon)
   }
@@ -238,7 +240,7 @@ fn Watcher.look_at_due_files(edit self) -> Bool {
 
   claim if succeeds {
     any Agenda.take_due(_, _) returned due {
-      every airline in due { drop_folder.look(airline: airline) returned _ }
+      every airline in due { airline_file.look(airline: airline) returned _ }
     }
   }
 
@@ -248,11 +250,11 @@ fn Watcher.look_at_due_files(edit self) -> Bool {
   due = @agenda.take_due(Clock.monotonic())
   var has_news = false
   for at, airline in due {
-    invariant every done in due[..at] { drop_folder.look(airline: done) returned _ }
+    invariant every done in due[..at] { airline_file.look(airline: done) returned _ }
     invariant follows_from(@board, old @board)
 
     @remember_stat(folder, airline)
-    finding = drop_folder.look(folder, airline, @agenda.seems_open(airline, Clock.monotonic()))
+    finding = airline_file.look(folder, airline, @agenda.seems_open(airline, Clock.monotonic()))
     verdict = @agenda.note_look(airline, finding, Clock.monotonic())
     if verdict is :stands and @board.update(airline, finding) {
       event_log.log_finding(airline, finding)

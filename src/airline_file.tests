@@ -14,39 +14,6 @@ fn look_at(airline: Airline, seems_open: Bool = false) -> Finding {
   look(io.Folder.open_to_read("drop"), airline, seems_open)
 }
 
-test "only an airline's code and .txt name a schedule" {
-  expect airline_of("BA.txt") == "BA" and airline_of("BAW.txt") == "BAW"
-  name = each("ba.txt", "BA (1).txt", "BA.txt.part", ".BA.txt", "BA.txt~", "old/BA.txt", "01.txt")
-  expect airline_of(name) is none
-}
-
-fn entry(name: Str, kind: system.FileKind) -> unix.Entry { unix.Entry { name: name.bytes, kind } }
-
-test "a subfolder is never listed, even on a disk that doesn't give each name's kind" {
-  io.make_folders("drop/old.txt")
-  io.make_folders("drop/AF.txt")
-  file_details.make_symlink("old.txt", "drop/link.txt")
-  if each(false, true) {
-    entries = io.list_names("drop").map(name => entry(name, :unknown))
-    for _ in 0..2 { FileInfo.read_folder.answer_next(:ok(entries)) }
-  }
-
-  listing = list(io.Folder.open_to_read("drop"))
-  expect listing.airlines.keys() == ["BA"] and listing.misnamed.keys() == ["link.txt".bytes]
-}
-
-test "a file is listed though one pass over the folder misses it" {
-  io.save("drop/lh.txt", "")
-  whole = [entry("BA.txt", :file), entry("lh.txt", :file)]
-  missed_pass = each(0..2)
-  for pass in 0..2 {
-    FileInfo.read_folder.answer_next(:ok(if pass == missed_pass { [] } else { copy whole[..] }))
-  }
-
-  listing = list(io.Folder.open_to_read("drop"))
-  expect listing.airlines.keys() == ["BA"] and listing.misnamed.keys() == ["lh.txt".bytes]
-}
-
 test "a complete file is read, and a missing one is missing" {
   expect look_at("BA") is :complete(found) and found.movements.size == 1
   expect look_at("LH") is :missing
