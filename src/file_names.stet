@@ -1,4 +1,9 @@
 // Judges the names in the folder, as an airline's, misnamed or neither, and lists them.
+//
+// There are two listings, and neither can do the other's job. `list_everything` finds all that
+// needs a look, even a folder with an airline's name, but can miss a file that's being renamed. The
+// change is then heard of later. `list_files` feeds the next report, which can't wait for that. So
+// it takes care to miss no file, and it leaves out subfolders, which are never misnamed.
 import io
 import system
 import unix
@@ -30,6 +35,23 @@ pub fn is_misnamed(name: [u8]) -> Bool {
 // Files' names, as their bytes.
 pub type Names = Set<List<u8>>
 
+// The airlines whose names are taken, by a file or by anything else, and the other files' names.
+// Both are in order of name.
+pub data Contents { airlines: List<Airline> = [], ignored: List<Text> = [] }
+
+pub fn list_everything(folder: Path) -> Contents {
+  var contents = Contents {}
+  for entry in take io.list(folder) {
+    if airline_of(entry.name) is some(airline) {
+      contents.airlines.push(airline)
+    } else if entry.stat.kind is not :folder {
+      contents.ignored.push(entry.name)
+    }
+  }
+
+  contents
+}
+
 pub data Listing { airlines: Set<Airline> = Set(), misnamed: Names = Set() }
 
 // Whether the airline that a file is named for, if there is one, is listed.
@@ -39,7 +61,7 @@ spec fn Listing.has_airline_of(self, name: [u8]) -> Bool {
   }
 }
 
-pub fn list(folder: io.Folder) -> Listing {
+pub fn list_files(folder: io.Folder) -> Listing {
   claim if succeeds {
     every name: List<u8> {
       result.misnamed.has(name)

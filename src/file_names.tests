@@ -11,7 +11,14 @@ test "only an airline's code and .txt name a schedule" {
 
 fn entry(name: Str, kind: system.FileKind) -> unix.Entry { unix.Entry { name: name.bytes, kind } }
 
-test "a subfolder is never listed, even on a disk that doesn't give each name's kind" {
+test "a folder counts among everything just if it has an airline's name" {
+  for name in ["AF.txt", "old.txt"] { io.make_folders("drop/{name}") }
+  for name in ["lh.txt", "LH.csv", "BA.txt"] { io.save("drop/{name}", "") }
+  expect list_everything("drop")
+    == Contents { airlines: ["AF", "BA"], ignored: ["LH.csv", "lh.txt"] }
+}
+
+test "a subfolder is never listed as a file, even on a disk that doesn't give each name's kind" {
   io.make_folders("drop/old.txt")
   io.make_folders("drop/AF.txt")
   io.save("drop/BA.txt", "")
@@ -21,7 +28,7 @@ test "a subfolder is never listed, even on a disk that doesn't give each name's 
     for _ in 0..2 { FileInfo.read_folder.answer_next(:ok(entries)) }
   }
 
-  listing = list(io.Folder.open_to_read("drop"))
+  listing = list_files(io.Folder.open_to_read("drop"))
   expect listing.airlines.keys() == ["BA"] and listing.misnamed.keys() == ["link.txt".bytes]
 }
 
@@ -34,6 +41,6 @@ test "a file is listed though one pass over the folder misses it" {
     FileInfo.read_folder.answer_next(:ok(if pass == missed_pass { [] } else { copy whole[..] }))
   }
 
-  listing = list(io.Folder.open_to_read("drop"))
+  listing = list_files(io.Folder.open_to_read("drop"))
   expect listing.airlines.keys() == ["BA"] and listing.misnamed.keys() == ["lh.txt".bytes]
 }

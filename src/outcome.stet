@@ -36,7 +36,7 @@ pub spec fn is_latest(shown: Board) -> Bool {
 
 // Whether these names include each misnamed file of the latest listing.
 pub spec fn cover_latest_listing(misnamed: Names) -> Bool {
-  last file_names.list(_) returned listing and misnamed.has_all(listing.misnamed)
+  last file_names.list_files(_) returned listing and misnamed.has_all(listing.misnamed)
 }
 
 // The harm that must never happen: a report with no breach, though some of the flights that count

@@ -10,7 +10,7 @@ import ./board { Board }
 import ./breaches
 import ./drop_folder { DropFolder }
 import ./event_log
-import ./file_names { Names }
+import ./file_names { Listing, Names }
 import ./flight { Airline }
 import ./limits { Limits }
 import ./movement { Minute }
@@ -58,7 +58,7 @@ pub fn watch(folder: Path, limits: Limits, reach: Minute?) {
   }
 
   claim before file_watch.TreeWatch.next_skipping(_, _) {
-    after Watcher.list_misnamed(_) returned true { io.write_stdout returned _ }
+    after Watcher.list_and_look(_) returned true { io.write_stdout returned _ }
   }
 
   var watcher = Watcher { folder: DropFolder.at(folder), limits, reach }
@@ -88,20 +88,15 @@ fn Watcher.first_look(edit self) {
 
   @start_over()
   _ = @look_at_due_files()
-  _ = @list_misnamed()
+  _ = @list_and_look()
 }
 
 // Makes every file due, including those that may have gone.
 fn Watcher.start_over(edit self) {
-  var airlines = @board.schedules.keys() + @board.holdups.keys()
-  for entry in io.list(@folder.path) {
-    if file_names.airline_of(entry.name) is some(airline) {
-      airlines.push(airline)
-    } else if entry.stat.kind is not :folder {
-      event_log.log_ignored(entry.name)
-    }
-  }
+  contents = file_names.list_everything(@folder.path)
+  for name in contents.ignored { event_log.log_ignored(name) }
 
+  airlines = @board.schedules.keys() + @board.holdups.keys() + contents.airlines
   @agenda.start_over(airlines, Clock.monotonic())
 }
 
@@ -114,29 +109,40 @@ fn Watcher.time_to_wait(self) -> Duration {
 fn Watcher.note(edit self, change: unix.Change) {
   match change.kind {
     :watch_ended => fail io.error(@folder.path, :missing)
-    :events_lost => {
-      @folder.check_after_lost_changes()
-      @start_over()
-      @agenda.list_later(Clock.monotonic())
-    }
+    :events_lost => @note_lost_changes()
     else => {
       name = system.decode_file_name(change.name)
       if file_names.airline_of(name) is some(airline) {
-        @agenda.note_change(airline, change.kind, Clock.monotonic())
-
-        // A new mode or owner is only news if it locks the watcher out.
-        if change.kind is :metadata_changed and not airline_file.may_read(@folder.path, airline) {
-          @agenda.look_later(airline, Clock.monotonic())
-        }
-      } else if change.kind is :closed_after_write | :moved_here {
-        event_log.log_ignored(name)
-      }
-
-      if change.kind is :created | :removed | :moved_here | :moved_away
-          and file_names.is_misnamed(change.name) {
-        @agenda.list_later(Clock.monotonic())
+        @note_airline_change(airline, change.kind)
+      } else {
+        @note_other_change(name, change)
       }
     }
+  }
+}
+
+// Anything may have happened meanwhile, to the files or to the folder itself.
+fn Watcher.note_lost_changes(edit self) {
+  @folder.check_after_lost_changes()
+  @start_over()
+  @agenda.list_later(Clock.monotonic())
+}
+
+fn Watcher.note_airline_change(edit self, airline: Airline, kind: unix.ChangeKind) {
+  @agenda.note_change(airline, kind, Clock.monotonic())
+
+  // A new mode or owner is only news if it locks the watcher out.
+  if kind is :metadata_changed and not airline_file.may_read(@folder.path, airline) {
+    @agenda.look_later(airline, Clock.monotonic())
+  }
+}
+
+// A file that's no airline's is logged when it lands, and may be a misnamed one that comes or goes.
+fn Watcher.note_other_change(edit self, name: Str, change: unix.Change) {
+  if change.kind is :closed_after_write | :moved_here { event_log.log_ignored(name) }
+  if change.kind is :created | :removed | :moved_here | :moved_away
+      and file_names.is_misnamed(change.name) {
+    @agenda.list_later(Clock.monotonic())
   }
 }
 
@@ -161,13 +167,13 @@ fn Watcher.remember_stat(edit self, folder: io.Folder, airline: Airline) {
 fn Watcher.catch_up(edit self) -> Bool {
   has_news = @look_at_due_files()
   if not @agenda.take_listing(has_news, Clock.monotonic()) { return has_news }
-  @list_misnamed() or has_news
+  @list_and_look() or has_news
 }
 
-// Returns whether there's anything new to report. A misnamed file that has gone may now have an
-// airline's name, though that change hasn't been heard of yet. So each new file in the listing gets
-// a look at once.
-fn Watcher.list_misnamed(edit self) -> Bool {
+// Brings the misnamed files up to date. One that has gone may now have an airline's name, though
+// that change hasn't been heard of yet, so each new file in the listing gets a look first. Returns
+// whether there's anything new to report, on the board or among the names.
+fn Watcher.list_and_look(edit self) -> Bool {
   claim identical(@limits, old @limits)
     and @reach == old @reach
     and follows_from(@board, old @board)
@@ -177,7 +183,7 @@ fn Watcher.list_misnamed(edit self) -> Bool {
 
   // No name leaves the report unless that has every airline's file that was listed in its place.
   claim if succeeds {
-    last file_names.list(_) returned listing and every name: List<u8> {
+    last file_names.list_files(_) returned listing and every name: List<u8> {
       @misnamed.has(name)
         == (listing.misnamed.has(name)
           or ((old @misnamed).has(name)
@@ -186,12 +192,17 @@ fn Watcher.list_misnamed(edit self) -> Bool {
   }
 
   folder = @folder.open()
-  listing = file_names.list(folder)
+  listing = file_names.list_files(folder)
   for airline in listing.airlines {
     if not @has_looked_at(folder, airline) { @agenda.look_now(airline, Clock.monotonic()) }
   }
 
   has_news = @look_at_due_files()
+  @update_misnamed(listing) or has_news
+}
+
+// Returns whether the misnamed files have changed.
+fn Watcher.update_misnamed(edit self, take listing: Listing) -> Bool {
   earlier = replace(edit @misnamed, listing.misnamed)
 
   // A file that went before its look may have got its wrong name back, and one that's still landing
@@ -201,7 +212,7 @@ fn Watcher.list_misnamed(edit self) -> Bool {
     @agenda.list_later(Clock.monotonic())
   }
 
-  has_news or @misnamed != earlier
+  @misnamed != earlier
 }
 
 fn Watcher.accounts_for(self, airline: Airline) -> Bool {

@@ -18,7 +18,7 @@ test "a misnamed file stays listed if it's mended and then gets its wrong name b
   // It's LH.txt while the folder is listed, and no longer by the time of its look.
   mended = unix.Entry { name: "LH.txt".bytes, kind: :file }
   for _ in 0..2 { FileInfo.read_folder.answer_next(:ok([mended])) }
-  expect not watcher.list_misnamed() and watcher.misnamed.keys() == ["lh.txt".bytes]
+  expect not watcher.list_and_look() and watcher.misnamed.keys() == ["lh.txt".bytes]
 
   io.remove("drop/lh.txt")
   _ = tasks.sleep(250ms)
@@ -34,7 +34,7 @@ test "a misnamed file stays listed while it's still landing in place of an older
   writer = io.open_to_write("drop/lh.txt")
   io.rename("drop/lh.txt", "drop/LH.txt")
   watcher.note(change_to("LH.txt", :moved_here))
-  expect not watcher.list_misnamed() and watcher.misnamed.keys() == ["lh.txt".bytes]
+  expect not watcher.list_and_look() and watcher.misnamed.keys() == ["lh.txt".bytes]
 
   _ = tasks.sleep(250ms)
   expect watcher.catch_up() and watcher.misnamed.is_empty()
