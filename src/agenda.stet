@@ -199,11 +199,9 @@ pub fn Agenda.note_look(
   }
 
   file = @state_of(airline)
-  settles_at = file.settles_at(finding, now)
-  is_too_soon = now < settles_at
-  if is_too_soon { @look_by(airline, settles_at) }
+  is_too_soon = file.is_too_soon(finding, now)
 
-  // What has been seen replaces what was known, apart from the waits that are still running.
+  // The look ends each of the file's waits, except one that this finding keeps going.
   var next = FileState { awaits_close: file.awaits_close }
   match finding {
     :complete(_) => {}
@@ -211,25 +209,26 @@ pub fn Agenda.note_look(
     :held_up(holdup) => {
       if is_too_soon { next.landing = file.landing }
       if holdup is :being_written { next.retried_since = file.retried_since else now }
-      if holdup is :unreadable(_) { @look_later(airline, now) }
     }
   }
 
-  if next.retried_since is some(since) { @look_by(airline, now + retry_wait(now - since)) }
   @files[airline] = next
+  if next.gone_since is some(since) { @look_by(airline, since + settle_time) }
+  if next.landing is some(landing) { @look_by(airline, landing.since + settle_time) }
+  if next.retried_since is some(since) { @look_by(airline, now + retry_wait(now - since)) }
+  if finding is :held_up(:unreadable(_)) { @look_later(airline, now) }
   if is_too_soon { :too_soon } else { :stands }
 }
 
-// When a finding can be believed. A file may be missing only because it's being replaced. One that
-// has just landed may be held up only because its close, or a new file's bytes, are yet to come.
-fn FileState.settles_at(self, finding: Finding, now: MonotonicTime) -> MonotonicTime {
+// A file may be missing only because it's being replaced. One that has just landed may be held up
+// only because its close, or a new file's bytes, are yet to come.
+fn FileState.is_too_soon(self, finding: Finding, now: MonotonicTime) -> Bool {
   match finding {
-    :complete(_) => now
-    :missing => (@gone_since else now) + settle_time
+    :complete(_) => false
+    :missing => now - (@gone_since else now) < settle_time
     :held_up(holdup) => {
-      landing = @landing else return now
-      may_clear = holdup is :being_written or landing.is_only_created
-      if may_clear { landing.since + settle_time } else { now }
+      landing = @landing else return false
+      (holdup is :being_written or landing.is_only_created) and now < landing.since + settle_time
     }
   }
 }
