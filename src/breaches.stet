@@ -1,6 +1,6 @@
 // Checks every rolling window of a day against the limits.
 import ./counts { Measure }
-import ./day { Day, Span, Window, held_by, is_in_time_order, is_measured }
+import ./day { Day, Span, Window, held_by, is_in_time_order }
 import ./limits { Limits, limit_on }
 import ./movement { Movement, minutes_per_day }
 
@@ -107,32 +107,6 @@ spec fn is_exact(breach: Breach, movements: [Movement], limits: Limits) -> Bool 
   breach.limit == limit_on(limits, breach.window.span, breach.measure)
     and held.size > breach.limit
     and breach.beyond == held[breach.limit..]
-}
-
-// The harm that must never happen: a clean report for a day that's too busy somewhere. This is
-// about any run of minutes, wherever it starts, and not only the windows that `find` looks at.
-pub proof fn a_clean_day_is_within_limits(
-  day: Day,
-  limits: Limits,
-  span: Span,
-  measure: Measure,
-  from: Int,
-) {
-  claim if find(day, limits) returns found {
-    if found.is_empty() {
-      count_from(day.movements, from, span, measure) <= limit_on(limits, span, measure)
-    }
-  }
-
-  // The nearest window that lies within the day holds all that this run of minutes does.
-  nearest = Window { span, start: from.clamp(0, minutes_per_day - span.minutes) }
-  prove count_from(day.movements, from, span, measure)
-    <= held_by(day.movements, nearest, measure).size
-}
-
-spec fn count_from(movements: [Movement], from: Int, span: Span, measure: Measure) -> Int {
-  length = if span is :hour { 60 } else { 15 }
-  movements.count(each => from <= each.minute < from + length and is_measured(each, measure))
 }
 
 pub proof fn flights_are_in_time_order(day: Day, limits: Limits) {

@@ -68,7 +68,7 @@ fn is_within_limits(movements: [Movement], limits: Limits) -> Bool {
   }))
 }
 
-// Works the answer out as the ticket words it, by checking the whole day for each time.
+// Works the answer out as README.md words it, by checking the whole day for each time.
 fn slow_answer(movements: [Movement], limits: Limits, reach: Int) -> List<Move> {
   var placed = List<Movement>(), moves = List<Move>()
   for movement in movements.sorted_by(one => (one.minute, one.flight)) {
