@@ -10,9 +10,16 @@ import server/scenarios {
 }
 
 const arguments = "drop --hour 1/1/2 --quarter 1/1/2"
+const usual_limits = "--hour 1/2/3 --quarter 1/1/2"
 
-fn with_files(files: [(Str, [u8])], scene: fn()) {
-  scenarios.run(main, autostart: false, files: files, scene)
+// Linux reports a close before it takes effect, which the simulated disk only does with
+// `close_lag`.
+fn with_files(files: [(Str, [u8])], close_lag: Duration? = none, scene: fn()) {
+  if close_lag is some(lag) {
+    scenarios.run(() => main_with_slow_closes(lag), autostart: false, files: files, scene)
+  } else {
+    scenarios.run(main, autostart: false, files: files, scene)
+  }
 }
 
 // Returns a running watcher's reports, without their times.
@@ -45,12 +52,14 @@ test "two airlines that each fit are over a limit together" with scenarios {
   )
 }
 
-// Checks all that --once prints for a folder, and its exit code. The lines are those of its report.
-fn expect_once(files: [(Str, [u8])], exit_code: Int, lines: [Str]) {
-  with_files(files, () => {
-    outcome = run_command("drop --hour 1/2/3 --quarter 1/1/2 --once")
-    expect outcome.stdout == "{lines.join("\n")}\n\n" and outcome.exit_code == exit_code
-  })
+// Checks all that --once prints, and its exit code. The lines are those of its report.
+fn expect_report(options: Str, exit_code: Int, lines: [Text]) {
+  outcome = run_command("drop {options} --once")
+  expect outcome.stdout == "{lines.join("\n")}\n\n" and outcome.exit_code == exit_code
+}
+
+fn expect_once(files: [(Str, [u8])], exit_code: Int, lines: [Text]) {
+  with_files(files, () => expect_report(usual_limits, exit_code, lines))
 }
 
 test "a half-written file is reported, and its flights don't count" with scenarios {
@@ -90,10 +99,11 @@ test "a wrong command line exits with 2, and reports on no windows" with scenari
 }
 
 // Starts the watcher on a folder where BA has one flight, and waits for its first report.
-fn with_watcher(scene: fn(HostProcess)) {
-  with_files([("drop/BA.txt", "07:00 ARR BA1\nEND\n")], () => {
+fn with_watcher(close_lag: Duration? = none, scene: fn(HostProcess)) {
+  with_files([("drop/BA.txt", "07:00 ARR BA1\nEND\n")], close_lag: close_lag, () => {
+    if close_lag is not none { wait(1s) }  // So that BA's first close has taken effect.
     process = start_command(arguments)
-    expect settled_report(process) == clear("BA 1")
+    expect settled_report(process) == no_breaches("BA 1")
     scene(process)
     process.signal(:term)
   })
@@ -109,7 +119,8 @@ fn on_host(steps: fn() fails io.Error) {
   main_host().run_function(() => steps() catch e { panic("a file call failed: {e}") })
 }
 
-fn clear(counted: Str) -> Text { "Movements counted: {counted}\nWindows over a limit: 0" }
+// The text of a report with no window over a limit. Any lines about files may follow the counts.
+fn no_breaches(counted: Str) -> Text { "Movements counted: {counted}\nWindows over a limit: 0" }
 
 test "a file is picked up as it lands, replaced, and withdrawn when it's removed" with scenarios {
   with_watcher(process => {
@@ -118,10 +129,10 @@ test "a file is picked up as it lands, replaced, and withdrawn when it's removed
     expect last_report(process.stdout()).contains("beyond it: 07:59 ARR LH1")
 
     on_host(() => io.save("drop/LH.txt", "08:00 ARR LH1\nEND\n"))
-    expect settled_report(process) == clear("BA 1, LH 1")
+    expect settled_report(process) == no_breaches("BA 1, LH 1")
 
     remove_file("drop/BA.txt")
-    expect settled_report(process) == clear("LH 1")
+    expect settled_report(process) == no_breaches("LH 1")
     expect process.stdout().count("Recheck at") == 4
   })
 }
@@ -133,7 +144,7 @@ test "a copy, a temporary file or a file in a subfolder never counts" with scena
     expect process.stdout().count("Recheck at") == 1
 
     write_file("drop/BA (1).txt", "07:00 ARR BA1\nEND\n")
-    expect settled_report(process) == clear("BA 1\nMisnamed file, not counted: BA (1).txt")
+    expect settled_report(process) == no_breaches("BA 1\nMisnamed file, not counted: BA (1).txt")
   })
 }
 
@@ -141,14 +152,13 @@ test "an upload that dies leaves the last version in force until a whole one lan
   with_watcher(process => {
     write_file("drop/BA.txt", "09:00 ARR BA1\n11:00 ARR BA2\n13:00 ARR B")
     expect settled_report(process)
-      == clear("BA 1\nBA.txt doesn't end with END, so its last complete version counts")
+      == no_breaches("BA 1\nBA.txt doesn't end with END, so its last complete version counts")
     write_file("drop/BA.txt", "09:00 ARR BA1\n11:00 ARR BA2\n13:00 ARR BA3\nEND\n")
-    expect settled_report(process) == clear("BA 3")
+    expect settled_report(process) == no_breaches("BA 3")
   })
 }
 
-// Linux reports a close before it takes effect, which the simulated disk doesn't. So this says that
-// BA's file is still open for `lag` after its last write.
+// Says that BA's file is still open for `lag` after its last write.
 type SlowCloses { lag: Duration }
 
 SlowCloses is FileInfo {
@@ -179,25 +189,10 @@ fn main_with_slow_closes(lag: Duration) -> u8 {
   with FileInfo = SlowCloses { lag } { main() }
 }
 
-fn with_slow_closes(lag: Duration, scene: fn(HostProcess)) {
-  scenarios.run(
-    () => main_with_slow_closes(lag),
-    autostart: false,
-    files: [("drop/BA.txt", "07:00 ARR BA1\nEND\n")],
-    () => {
-      wait(1s)
-      process = start_command(arguments)
-      expect settled_report(process) == clear("BA 1")
-      scene(process)
-      process.signal(:term)
-    },
-  )
-}
-
 const lacks_end = "BA.txt doesn't end with END, so its last complete version counts"
 
 test "a finished upload counts, though the next one dies 200 ms later" with scenarios {
-  with_slow_closes(5ms, process => {
+  with_watcher(close_lag: 5ms, process => {
     write_file("drop/BA.txt", "07:00 ARR BA1\n07:05 ARR BA2\nEND\n")
     wait(200ms)
     write_file("drop/BA.txt", "07:00 ARR BA1\n")
@@ -237,7 +232,7 @@ test "each upload is reported at once and with no false alarm, however it's put 
   lag_ms: Lag,
 ) with scenarios {
   lag = Duration.from_ms(lag_ms)
-  with_slow_closes(lag, process => {
+  with_watcher(close_lag: lag, process => {
     var counted = 1
     for index, (delivery, stay_ms) in deliveries {
       deliver(delivery, index + 2, lag)
@@ -245,7 +240,7 @@ test "each upload is reported at once and with no false alarm, however it's put 
 
       wait(lag + 30ms)
       expect last_report(process.stdout())
-        == clear(if delivery is :dies { "BA {counted}\n{lacks_end}" } else { "BA {counted}" })
+        == no_breaches(if delivery is :dies { "BA {counted}\n{lacks_end}" } else { "BA {counted}" })
       wait(Duration.from_ms(stay_ms))
     }
 
@@ -254,11 +249,11 @@ test "each upload is reported at once and with no false alarm, however it's put 
 }
 
 test "an upload that closes just as the watcher starts counts at once" with scenarios {
-  scenarios.run(() => main_with_slow_closes(20ms), autostart: false, () => {
+  with_files([], close_lag: 20ms, () => {
     write_file("drop/BA.txt", "07:00 ARR BA1\nEND\n")
     process = start_command(arguments)
     wait(50ms)
-    expect last_report(process.stdout()) == clear("BA 1")
+    expect last_report(process.stdout()) == no_breaches("BA 1")
     process.signal(:term)
   })
 }
@@ -273,7 +268,7 @@ test "a file that stays open is reported so, however often another writer closes
     }
 
     expect last_report(process.stdout())
-      == clear("BA 1\nBA.txt is still being written, so its last complete version counts")
+      == no_breaches("BA 1\nBA.txt is still being written, so its last complete version counts")
     writer.close()
   }))
 }
@@ -288,13 +283,13 @@ test "another user's new file doesn't count in mid-upload, though a part of it e
       writer.add("09:00 ARR LH1\nEND\n")
       file_details.make_hard_link("drop/.upload", "drop/LH.txt")
       wait(200ms)
-      expect all_reports(process.stdout()) == [clear("BA 1")]
+      expect all_reports(process.stdout()) == [no_breaches("BA 1")]
       writer.add("11:00 ARR LH2\nEND\n")
       writer.close()
     })
 
     expect settled_report(process)
-      == clear("BA 1, LH 2\nLH.txt line 2 isn't counted: END has to be the last line")
+      == no_breaches("BA 1, LH 2\nLH.txt line 2 isn't counted: END has to be the last line")
   })
 }
 
@@ -316,7 +311,7 @@ test "an upload that a second one truncated and then abandoned isn't counted" wi
     })
 
     expect settled_report(process)
-      == clear("BA 1\nBA.txt has a NUL byte in line 1, so its last complete version counts")
+      == no_breaches("BA 1\nBA.txt has a NUL byte in line 1, so its last complete version counts")
   })
 }
 
@@ -342,9 +337,9 @@ test "a file that's overwritten in place isn't read until it's closed" with scen
     var reports = all_reports(process.stdout())
     reports.dedup()
     expect reports == [
-      clear("BA 1"),
-      clear("BA 1\nBA.txt is still being written, so its last complete version counts"),
-      clear("BA 2"),
+      no_breaches("BA 1"),
+      no_breaches("BA 1\nBA.txt is still being written, so its last complete version counts"),
+      no_breaches("BA 2"),
     ]
   })
 }
@@ -354,7 +349,7 @@ test "a file that's removed and put back at once is never reported as gone" with
     remove_file("drop/BA.txt")
     wait(100ms)
     write_file("drop/BA.txt", "09:00 ARR BA1\n11:00 ARR BA2\nEND\n")
-    expect settled_report(process) == clear("BA 2") and not process.stdout().contains("none")
+    expect settled_report(process) == no_breaches("BA 2") and not process.stdout().contains("none")
   })
 }
 
@@ -372,7 +367,7 @@ test "a stalled upload that's removed and put back at once is never reported as 
     wait(100ms)
     write_file("drop/BA.txt", "09:00 ARR BA1\n")
     expect settled_report(process)
-      == clear("BA 1\nBA.txt doesn't end with END, so its last complete version counts")
+      == no_breaches("BA 1\nBA.txt doesn't end with END, so its last complete version counts")
   })
 }
 
@@ -411,7 +406,7 @@ test "flights are withdrawn just if their file stays away, whatever came before"
 
     wait(220ms)
     expect all_reports(process.stdout()).all(each => each.starts_with("Movements counted: BA 1\n"))
-    expect settled_report(process) == clear("none")
+    expect settled_report(process) == no_breaches("none")
   })
 }
 
@@ -424,9 +419,9 @@ test "a file that can't be read is tried again until it can" with scenarios {
     })
 
     expect settled_report(process)
-      == clear("BA 1\nLH.txt can't be read (access is denied), so it isn't counted")
+      == no_breaches("BA 1\nLH.txt can't be read (access is denied), so it isn't counted")
     on_host(() => file_details.chmod("drop/LH.txt", 0o644))
-    expect settled_report(process) == clear("BA 1, LH 1")
+    expect settled_report(process) == no_breaches("BA 1, LH 1")
   })
 }
 
@@ -438,9 +433,11 @@ test "a change of mode is reported just if the file can no longer be read" with 
     }
 
     expect all_reports(process.stdout()) == [
-      clear("BA 1"),
-      clear("BA 1\nBA.txt can't be read (access is denied), so its last complete version counts"),
-      clear("BA 1"),
+      no_breaches("BA 1"),
+      no_breaches(
+        "BA 1\nBA.txt can't be read (access is denied), so its last complete version counts"
+      ),
+      no_breaches("BA 1"),
     ]
   }))
 }
@@ -460,7 +457,7 @@ test "a file that's rewritten at any point of the first check ends up counted" w
     )
 
     if operation == 40 { expect rewrite is none }  // So no operation was left out.
-    expect settled_report(process) == clear(if rewrite is none { "BA 1" } else { "BA 2" })
+    expect settled_report(process) == no_breaches(if rewrite is none { "BA 1" } else { "BA 2" })
     process.signal(:term)
   })
 }
@@ -606,9 +603,9 @@ test "a file that's open when the watcher starts counts once it's closed" with s
       file_details.make_hard_link("drop/.upload", "drop/BA.txt")
       process = start_command(arguments)
       expect settled_report(process)
-        == clear("none\nBA.txt is still being written, so it isn't counted")
+        == no_breaches("none\nBA.txt is still being written, so it isn't counted")
       writer.close()
-      expect settled_report(process) == clear("BA 1")
+      expect settled_report(process) == no_breaches("BA 1")
       process.signal(:term)
     })
   })
@@ -618,11 +615,11 @@ test "a file that's linked into place is read again when its original is rewritt
   with_watcher(process => {
     write_file("outbox/LH.txt", "END\n")
     on_host(() => file_details.make_hard_link("outbox/LH.txt", "drop/LH.txt"))
-    expect settled_report(process) == clear("BA 1, LH 0")
+    expect settled_report(process) == no_breaches("BA 1, LH 0")
 
     on_host(() => write_slowly("outbox/LH.txt", ["09:00 ARR LH1", "END"]))
     wait(1s)
-    expect settled_report(process) == clear("BA 1, LH 1")
+    expect settled_report(process) == no_breaches("BA 1, LH 1")
   })
 }
 
@@ -637,7 +634,7 @@ test "the watcher exits with 2 if its path is linked to the next day's folder" w
   with_files([("monday/BA.txt", "07:00 ARR BA1\nEND\n"), ("tuesday/BA.txt", "END\n")], () => {
     on_host(() => file_details.make_symlink("monday", "drop"))
     process = start_command(arguments)
-    expect settled_report(process) == clear("BA 1")
+    expect settled_report(process) == no_breaches("BA 1")
 
     on_host(() => {
       file_details.make_symlink("tuesday", "next")
@@ -682,12 +679,12 @@ test "once its path leads elsewhere, it exits with 2 and reports on no other fol
     file_details.make_symlink("days/monday", "today")
     watched = io.Folder.open_to_edit("days/monday/drop")
     process = start_command("today/{arguments}")
-    expect settled_report(process) == clear("none")
+    expect settled_report(process) == no_breaches("none")
 
     divert(diversion)
     if has_late_upload { watched.save("BA.txt", "END\n") }
     expect process.wait_for_exit(2s) == 2
-    expect all_reports(process.stdout()) == [clear("none")]
+    expect all_reports(process.stdout()) == [no_breaches("none")]
   }))
 }
 
@@ -859,11 +856,11 @@ test "there's one report for each time that a misnamed file comes, is renamed or
     })
 
     expect all_reports(process.stdout()) == [
-      clear("BA 1"),
-      clear(with_lh_misnamed),
-      clear("BA 1, LH 1"),
-      clear(with_lh_misnamed),
-      clear("BA 1"),
+      no_breaches("BA 1"),
+      no_breaches(with_lh_misnamed),
+      no_breaches("BA 1, LH 1"),
+      no_breaches(with_lh_misnamed),
+      no_breaches("BA 1"),
     ]
   })
 }
@@ -874,7 +871,7 @@ test "a report that comes for another reason lists a misnamed file that has just
     write_file("drop/lh.txt", "END\n")
     write_file("drop/BA.txt", "07:00 ARR BA1\nEND\n")
     wait(1s)
-    expect all_reports(process.stdout()) == [clear("BA 1"), clear(with_lh_misnamed)]
+    expect all_reports(process.stdout()) == [no_breaches("BA 1"), no_breaches(with_lh_misnamed)]
   })
 }
 
@@ -934,7 +931,7 @@ test "the report lists just the misnamed files, however names come and go" (burs
         }
       }
 
-      expect settled_report(process) == clear(lines.join("\n"))
+      expect settled_report(process) == no_breaches(lines.join("\n"))
     }
   }))
 }
@@ -948,10 +945,10 @@ test "a folder with an airline's name is reported for as long as it's there" wit
     if is_renamed_in { io.rename("drop/new", "drop/LH.txt") }
     write_file("drop/LH.txt.part", "07:05 ARR LH1\nEND\n")
     io.rename("drop/LH.txt.part", "drop/LH.txt/LH.txt.part")
-    expect settled_report(process) == clear("BA 1\n{lh_is_a_folder}")
+    expect settled_report(process) == no_breaches("BA 1\n{lh_is_a_folder}")
 
     io.remove_tree("drop/LH.txt")
-    expect settled_report(process) == clear("BA 1")
+    expect settled_report(process) == no_breaches("BA 1")
   }))
 }
 
@@ -1084,20 +1081,15 @@ test "no report is silent about a file that's renamed, at whatever point of a ch
   })
 }
 
-// Checks all that --once prints, and its exit code. The offers have to leave the rest as it was.
+// Also checks the same folder without --offers, since they have to leave the rest as it was.
 fn expect_offers(files: [(Str, [u8])], limits: Str, reach: Int, exit_code: Int, lines: [Text]) {
+  last = lines.find_where(line => line.starts_with("Windows over")) else panic("it's always there")
   with_files(files, () => {
-    outcome = run_command("drop {limits} --once --offers {reach}")
-    expect outcome.stdout == "{lines.join("\n")}\n\n" and outcome.exit_code == exit_code
-
-    plain = run_command("drop {limits} --once")
-    last =
-      lines.find_where(line => line.starts_with("Windows over")) else panic("it's always there")
-    expect plain.stdout == "{lines[..=last].join("\n")}\n\n" and plain.exit_code == exit_code
+    expect_report("{limits} --offers {reach}", exit_code, lines)
+    expect_report(limits, exit_code, lines[..=last])
   })
 }
 
-const usual_limits = "--hour 1/2/3 --quarter 1/1/2"
 const quarter_limits = "--hour 9/9/9 --quarter 1/1/2"
 const clash_warning = "These offers may clash with flights that aren't counted"
 

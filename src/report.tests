@@ -1,7 +1,6 @@
+import ./board { land }
 import ./breaches
-import ./flight { Airline }
 import ./limits { Capacity, Limits }
-import ./schedule
 
 fn report_on(board: Board) -> Text {
   limits = Limits {
@@ -12,10 +11,6 @@ fn report_on(board: Board) -> Text {
   render(Moment.epoch(), board, Set(), breaches.find(board.day(), limits), none)
 }
 
-fn Board.land(edit self, airline: Airline, contents: Str) {
-  _ = @update(airline, :complete(schedule.parse(airline, contents) else panic("it's complete")))
-}
-
 test "a report on an empty folder says that nothing was counted" {
   expect report_on(Board.new())
     == "Recheck at {Moment.epoch()}\nMovements counted: none\nWindows over a limit: 0\n\n"
@@ -23,8 +18,8 @@ test "a report on an empty folder says that nothing was counted" {
 
 test "a report has each problem with a file, and then each breach" {
   var board = Board.new()
-  board.land("LH", "00:00 ARR LH1\n00:59 DEP LH2\nEND")
-  board.land("BA", "00:45 DEP BA2\nnoon ARR BA3\n00:30 ARR BA1\nEND")
+  land(edit board, "LH", "00:00 ARR LH1\n00:59 DEP LH2")
+  land(edit board, "BA", "00:45 DEP BA2\nnoon ARR BA3\n00:30 ARR BA1")
   _ = board.update("LH", :held_up(:no_end))
   _ = board.update("KL", :held_up(:unreadable(:denied)))
   _ = board.update("AF", :held_up(:being_written))
@@ -51,8 +46,8 @@ test "a report has each problem with a file, and then each breach" {
 
 test "bad lines are in order of airline, whichever file landed first" {
   var board = Board.new()
-  board.land("LH", "noon\nEND")
-  board.land("BA", "END\n07:00 ARR LH1\nEND")
+  land(edit board, "LH", "noon")
+  land(edit board, "BA", "END\n07:00 ARR LH1")
   expect report_on(board).lines()[2..5] == [
     "BA.txt line 1 isn't counted: END has to be the last line",
     "BA.txt line 2 isn't counted: the flight is another airline's",
