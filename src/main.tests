@@ -8,6 +8,7 @@ import unix
 import server/scenarios {
   HostProcess, main_host, remove_file, run_command, start_command, wait, write_file,
 }
+import ./end_to_end/actions { Action, Choice, Stay, Target, carry_out, kind_at, pick, write_lines }
 
 const arguments = "drop --hour 1/1/2 --quarter 1/1/2"
 const usual_limits = "--hour 1/2/3 --quarter 1/1/2"
@@ -203,44 +204,40 @@ test "a finished upload counts, though the next one dies 200 ms later" with scen
   })
 }
 
-type Delivery = overwrites | installs | renames_in | links_in | dies
-type Deliveries = List<(Delivery, Stay)> where it.size <= 6
+const deliveries: List<Action> = [
+  :uploads(:overwriting),
+  :uploads(:installing),
+  :uploads(:renaming),
+  :uploads(:linking),
+  :dies(:overwriting),
+]
+
+type Deliveries = List<(Choice, Stay)> where it.size <= 6
 type Lag = Int where 0 <= it <= 200
 
-fn deliver(delivery: Delivery, flights: Int, lag: Duration) {
-  lines = List.filled_by(flights, index => "{(index * 2).zero_pad(2)}:00 ARR BA{index}\n").join("")
-  match delivery {
-    :overwrites => write_file("drop/BA.txt", "{lines}END\n")
-    :installs => {
-      remove_file("drop/BA.txt")
-      write_file("drop/BA.txt", "{lines}END\n")
-    }
-    :renames_in => on_host(() => io.save("drop/BA.txt", "{lines}END\n"))
-    :links_in => on_host(() => {
-      io.save("drop/.upload", "{lines}END\n")
-      wait(lag)
-      io.remove("drop/BA.txt")
-      file_details.make_hard_link("drop/.upload", "drop/BA.txt")
-      io.remove("drop/.upload")
-    })
-    :dies => write_file("drop/BA.txt", lines)
-  }
-}
-
 test "each upload is reported at once and with no false alarm, however it's put in place" (
-  deliveries: Deliveries,
+  steps: Deliveries,
   lag_ms: Lag,
 ) with scenarios {
   lag = Duration.from_ms(lag_ms)
   with_watcher(close_lag: lag, process => {
     var counted = 1
-    for index, (delivery, stay_ms) in deliveries {
-      deliver(delivery, index + 2, lag)
-      if delivery is not :dies { counted = index + 2 }
+    for index, (choice, stay_ms) in steps {
+      action = pick(deliveries, choice)
+      lines = List.filled_by(index + 2, at => "{(at * 2).zero_pad(2)}:00 ARR BA{at}")
+      on_host(() => carry_out(action, Target {
+        path: "drop/BA.txt",
+        lines,
+        line_time: 0s,
+        pause: lag,
+      }))
+
+      if action is :uploads(_) { counted = lines.size }
 
       wait(lag + 30ms)
-      expect last_report(process.stdout())
-        == no_breaches(if delivery is :dies { "BA {counted}\n{lacks_end}" } else { "BA {counted}" })
+      expect last_report(process.stdout()) == no_breaches(
+        if action is :dies(_) { "BA {counted}\n{lacks_end}" } else { "BA {counted}" }
+      )
       wait(Duration.from_ms(stay_ms))
     }
 
@@ -371,36 +368,35 @@ test "a stalled upload that's removed and put back at once is never reported as 
   })
 }
 
-// What's put in place of BA's file, after its name has been free for `gap_ms`, and how long it
-// stays.
-data Replacement { is_renamed_away: Bool, gap_ms: Gap, state: FileState, stay_ms: Stay }
+const goings: List<Action> = [:removes, :renames_aside]
+
+const comings: List<Action> = [
+  :uploads(:overwriting),
+  :dies(:overwriting),
+  :uploads_and_holds_open,
+  :uploads_unreadable,
+]
+
+// BA's file goes, its name is free for a gap, and another file comes and stays for a while.
+type Replacements = List<(Choice, Gap, Choice, Stay)> where it.size <= 6
 type Gap = Int where 0 <= it <= 220
-type Stay = Int where 0 <= it <= 600
-type FileState = complete | cut_short | still_open | unreadable
-type Replacements = List<Replacement> where it.size <= 6
-
-fn replace_file(step: Replacement) {
-  if step.is_renamed_away {
-    io.rename("drop/BA.txt", "drop/.old")
-  } else {
-    io.remove("drop/BA.txt")
-  }
-
-  wait(Duration.from_ms(step.gap_ms))
-  writer = io.open_to_write("drop/BA.txt")
-  writer.add(if step.state is :cut_short { "07:00 ARR BA1\n" } else { "07:00 ARR BA1\nEND\n" })
-  if step.state is :unreadable { file_details.chmod("drop/BA.txt", 0) }
-  if step.state is :still_open { wait(Duration.from_ms(step.stay_ms)) }
-  writer.close()
-  if step.state is not :still_open { wait(Duration.from_ms(step.stay_ms)) }
-}
 
 test "flights are withdrawn just if their file stays away, whatever came before" (
   steps: Replacements,
 ) with scenarios {
   with_watcher(process => {
     on_host(() => {
-      for step in steps { replace_file(step) }
+      for (going, gap_ms, coming, stay_ms) in steps {
+        pause = Duration.from_ms(stay_ms)
+        target = Target { path: "drop/BA.txt", lines: ["07:00 ARR BA1"], line_time: 0s, pause }
+        carry_out(pick(goings, going), target)
+        wait(Duration.from_ms(gap_ms))
+
+        action = pick(comings, coming)
+        carry_out(action, target)
+        if action is not :uploads_and_holds_open { wait(pause) }
+      }
+
       io.remove("drop/BA.txt")
     })
 
@@ -464,20 +460,20 @@ test "a file that's rewritten at any point of the first check ends up counted" w
 
 type Flights = Int where 0 <= it <= 3
 
-// What an airline may do with its file.
-type Upload =
-  | nothing
-  | writes(Flights)
-  | renames_in(Flights)
-  | links_in(Flights)
-  | writes_by_link(Flights)
-  | dies(Flights)
-  | dies_by_link(Flights)
-  | removes
-  | renames_away
+const airline_actions: List<Action> = [
+  :waits,
+  :uploads(:overwriting),
+  :uploads(:renaming),
+  :uploads(:linking),
+  :uploads(:through_link),
+  :dies(:overwriting),
+  :dies(:through_link),
+  :removes,
+  :renames_aside,
+]
 
 // The airlines act at the same time in each round.
-type Rounds = List<[Upload; 3]> where it.size <= 6
+type Rounds = List<[(Choice, Flights); 3]> where it.size <= 6
 
 const airlines = ["AF", "BA", "LH"]
 
@@ -486,50 +482,9 @@ fn flights_of(airline: Str, round: Int, count: Flights) -> List<Text> {
   List.filled_by(count, index => "00:00 ARR {airline}{round}{index}")
 }
 
-fn write_slowly(path: Path, lines: [Text]) {
-  writer = io.open_to_write(path)
-  writer.resize(0)
-  for line in lines {
-    writer.add("{line}\n")
-    wait(100ms)
-  }
-
-  writer.close()
-}
-
-// Links an empty file into place and then writes the original, so no write to `path` is reported.
-fn write_by_link(path: Path, original: Path, lines: [Text]) {
-  write_slowly(original, [])
-  io.remove(path)
-  file_details.make_hard_link(original, path)
-  wait(1s)
-  write_slowly(original, lines)
-  wait(1s)
-}
-
-fn carry_out(upload: Upload, airline: Str, round: Int) {
-  path: Path = "drop/{airline}.txt"
-  aside: Path = "drop/.{airline}{round}"
-  match upload {
-    :nothing => {}
-    :writes(count) => write_slowly(path, flights_of(airline, round, count) + ["END"])
-    :renames_in(count) => {
-      write_slowly(aside, flights_of(airline, round, count) + ["END"])
-      io.rename(aside, path)
-    }
-    :links_in(count) => {
-      write_slowly(aside, flights_of(airline, round, count) + ["END"])
-      io.remove(path)
-      file_details.make_hard_link(aside, path)
-      io.remove(aside)
-    }
-    :writes_by_link(count) =>
-      write_by_link(path, aside, flights_of(airline, round, count) + ["END"])
-    :dies(count) => write_slowly(path, flights_of(airline, round, count))
-    :dies_by_link(count) => write_by_link(path, aside, flights_of(airline, round, count))
-    :removes => io.remove(path)
-    :renames_away => if io.exists(path) { io.rename(path, aside) }
-  }
+fn file_of(airline: Str, round: Int, count: Flights) -> Target {
+  lines = flights_of(airline, round, count)
+  Target { path: "drop/{airline}.txt", aside: "drop/.{airline}{round}", lines }
 }
 
 // An airline's last complete file, and whether an unfinished one has been left in its place.
@@ -576,17 +531,17 @@ test "the report agrees with a model, as three airlines act at once" (rounds: Ro
     write_file("drop/BA.txt", "00:00 ARR BA10\nEND\n")
     expect settled_report(process) == expected_report(model)
 
-    for index, uploads in rounds {
-      round = index + 2
-      _ = tasks.map([0, 1, 2], at => on_host(() => carry_out(uploads[at], airlines[at], round)))
-      for at, upload in uploads {
-        match upload {
-          :nothing => {}
-          :writes(count) | :renames_in(count) | :links_in(count) | :writes_by_link(count) => {
-            model[at] = Known { flights: flights_of(airlines[at], round, count) }
-          }
-          :dies(_) | :dies_by_link(_) => model[at].has_died = true
-          :removes | :renames_away => model[at] = Known {}
+    for index, draws in rounds {
+      chosen = draws.map(draw => pick(airline_actions, draw.0))
+      targets = List.filled_by(3, at => file_of(airlines[at], index + 2, draws[at].1))
+      _ = tasks.map([0, 1, 2], at => on_host(() => carry_out(chosen[at], targets[at])))
+      for at, action in chosen {
+        match action {
+          :waits => {}
+          :uploads(_) => model[at] = Known { flights: targets[at].lines }
+          :dies(_) => model[at].has_died = true
+          :removes | :renames_aside => model[at] = Known {}
+          else => panic("the model has no rule for that action")
         }
       }
 
@@ -617,7 +572,7 @@ test "a file that's linked into place is read again when its original is rewritt
     on_host(() => file_details.make_hard_link("outbox/LH.txt", "drop/LH.txt"))
     expect settled_report(process) == no_breaches("BA 1, LH 0")
 
-    on_host(() => write_slowly("outbox/LH.txt", ["09:00 ARR LH1", "END"]))
+    on_host(() => write_lines("outbox/LH.txt", ["09:00 ARR LH1", "END"]))
     wait(1s)
     expect settled_report(process) == no_breaches("BA 1, LH 1")
   })
@@ -843,9 +798,9 @@ test "there's one report for each time that a misnamed file comes, is renamed or
     with scenarios {
   with_watcher(process => {
     on_host(() => {
-      write_slowly("drop/lh.txt", ["09:00 ARR LH1", "END"])
+      write_lines("drop/lh.txt", ["09:00 ARR LH1", "END"])
       wait(1s)
-      write_slowly("drop/lh.txt", ["10:00 ARR LH1", "END"])
+      write_lines("drop/lh.txt", ["10:00 ARR LH1", "END"])
       wait(1s)
       io.rename("drop/lh.txt", "drop/LH.txt")
       wait(1s)
@@ -895,34 +850,30 @@ fn Name.path(self) -> Path {
   "drop/{name}"
 }
 
-type NameChange = write(Name) | make_folder(Name) | remove(Name) | rename(Name, Name)
-type NameChanges = List<List<NameChange>> where it.size <= 4 and it.all(burst => burst.size <= 5)
+const name_actions: List<Action> = [
+  :uploads(:installing),
+  :makes_folder(false),
+  :removes,
+  :renames_aside,
+]
 
-fn change_name(change: NameChange) {
-  match change {
-    :write(name) => {
-      io.remove(name.path())
-      write_slowly(name.path(), ["09:00 ARR LH1", "END"])
-    }
-    :make_folder(name) => if name is not :airline {
-      io.remove(name.path())
-      io.make_folders(name.path())
-    }
-    :remove(name) => io.remove(name.path())
-    :rename(from, to) => if from != to and is_file(from) {
-      io.remove(to.path())
-      io.rename(from.path(), to.path())
-    }
-  }
-}
+// Each step has a name, and another for a rename.
+type NameChanges = List<List<(Choice, Name, Name)>>
+  where it.size <= 4 and it.all(burst => burst.size <= 5)
 
-fn is_file(name: Name) -> Bool { io.stat(name.path()) is some(stat) and stat.kind is :file }
+fn is_file(name: Name) -> Bool { kind_at(name.path()) is some(:file) }
 
 test "the report lists just the misnamed files, however names come and go" (bursts: NameChanges)
     with scenarios {
   with_watcher(process => on_host(() => {
     for burst in bursts {
-      for change in burst { change_name(change) }
+      for (choice, name, other) in burst {
+        // A folder is kept from the airline's name, since that's a holdup, which has its own tests.
+        action = pick(name_actions, choice)
+        if action is :makes_folder(_) and name is :airline { continue }
+        if action is :renames_aside and not is_file(name) { continue }
+        carry_out(action, Target { path: name.path(), aside: other.path() })
+      }
 
       var lines: List<Text> = [if is_file(:airline) { "BA 1, LH 1" } else { "BA 1" }]
       for name in Name.all {
@@ -967,54 +918,28 @@ table Place | path: Path {
   outside   | "LH.txt"
 }
 
-type Thing = schedule | unfinished | folder | full_folder | link
+// Some come twice, to be drawn more often.
+const edits: List<Action> = [
+  :uploads(:installing),
+  :dies(:installing),
+  :makes_folder(false),
+  :makes_folder(true),
+  :makes_symlink,
+  :renames_aside,
+  :renames_aside,
+  :removes,
+  :removes,
+  :fills_folder,
+  :fills_folder,
+  :sets_mode(0),
+  :sets_mode(0o644),
+  :waits,
+  :waits,
+]
 
-type Edit =
-  | put(Thing, Place)
-  | rename(Place, Place)
-  | remove(Place)
-  | fill(Place)
-  | set_readable(Place, Bool)
-  | pause(Stay)
-
-type Edits = List<List<Edit>> where it.size <= 4 and it.all(burst => burst.size <= 5)
-
-fn kind_at(place: Place) -> system.FileKind? {
-  file_details.metadata(place.path, follow: false)?.kind
-}
-
-fn clear_away(place: Place) {
-  if kind_at(place) is some(:folder) { io.remove_tree(place.path) } else { io.remove(place.path) }
-}
-
-fn make_edit(change: Edit) {
-  match change {
-    :put(thing, place) => {
-      clear_away(place)
-      match thing {
-        :schedule => write_slowly(place.path, ["09:00 ARR LH1", "END"])
-        :unfinished => write_slowly(place.path, ["09:00 ARR LH1"])
-        :folder | :full_folder => io.make_folders(place.path)
-        :link => file_details.make_symlink("BA.txt", place.path)
-      }
-
-      if thing is :full_folder { make_edit(:fill(place)) }
-    }
-    :rename(from, to) => if from != to and kind_at(from) is not none {
-      clear_away(to)
-      io.rename(from.path, to.path)
-    }
-    :remove(place) => clear_away(place)
-    :fill(place) => if kind_at(place) is some(:folder) {
-      io.make_folders("{place.path}/KL.txt")
-      for name in ["AF.txt", "af.txt"] { io.save("{place.path}/{name}", "END\n") }
-    }
-    :set_readable(place, is_readable) => if kind_at(place) is some(:file) {
-      file_details.chmod(place.path, if is_readable { 0o644 } else { 0 })
-    }
-    :pause(stay_ms) => wait(Duration.from_ms(stay_ms))
-  }
-}
+// Each step has a place, another for a rename, and a time for a wait.
+type Edits = List<List<(Choice, Place, Place, Stay)>>
+  where it.size <= 4 and it.all(burst => burst.size <= 5)
 
 // Rewords a report as if LH had never had a complete version.
 fn without_older_version(report: Str) -> Text {
@@ -1026,7 +951,11 @@ fn without_older_version(report: Str) -> Text {
 test "once the changes stop, the last report says what --once does" (bursts: Edits) with scenarios {
   with_watcher(process => on_host(() => {
     for burst in bursts {
-      for change in burst { make_edit(change) }
+      for (choice, place, other, stay_ms) in burst {
+        pause = Duration.from_ms(stay_ms)
+        carry_out(pick(edits, choice), Target { path: place.path, aside: other.path, pause })
+      }
+
       expect without_older_version(settled_report(process))
         == run_command("{arguments} --once").stdout.trim()
     }
