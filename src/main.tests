@@ -1,21 +1,22 @@
-// These tests run the real main on a simulated machine.
+// Runs the real main on a simulated machine. The tests here are of its options and its exit status.
+// The rest are in end_to_end/, a file for each subject, and share these helpers.
 import file_details
 import io
 import sim
 import system
 import tasks
-import unix
 import server/scenarios {
   HostProcess, main_host, remove_file, run_command, start_command, wait, write_file,
 }
 import ./end_to_end/actions { Action, Choice, Stay, Target, carry_out, kind_at, pick, write_lines }
 
-const arguments = "drop --hour 1/1/2 --quarter 1/1/2"
-const usual_limits = "--hour 1/2/3 --quarter 1/1/2"
+pub const arguments = "drop --hour 1/1/2 --quarter 1/1/2"
+pub const usual_limits = "--hour 1/2/3 --quarter 1/1/2"
+pub const quarter_limits = "--hour 9/9/9 --quarter 1/1/2"
 
 // Linux reports a close before it takes effect, which the simulated disk only does with
 // `close_lag`.
-fn with_files(files: [(Str, [u8])], close_lag: Duration? = none, scene: fn()) {
+pub fn with_files(files: [(Str, [u8])], close_lag: Duration? = none, scene: fn()) {
   if close_lag is some(lag) {
     scenarios.run(() => main_with_slow_closes(lag), autostart: false, files: files, scene)
   } else {
@@ -23,12 +24,86 @@ fn with_files(files: [(Str, [u8])], close_lag: Duration? = none, scene: fn()) {
   }
 }
 
+// Says that BA's file is still open for `lag` after its last write.
+type SlowCloses { lag: Duration }
+
+SlowCloses is FileInfo {
+  forward stat,
+    stat_of,
+    id_of,
+    open_parent,
+    read_folder,
+    read_names,
+    read_link_in,
+    disk_space,
+    get_attribute,
+    read_attributes,
+    check_access,
+    real_path_of,
+    take_cause,
+    forget_causes,
+    are_new_files_private
+
+  fn has_writer_in(self, folder: system.OpenFile, name: [u8]) -> FileInfo.has_writer_in {
+    found = io.stat("drop/BA.txt") catch e { panic("a file call failed: {e}") }
+    if found is some(stat) and Clock.now() < stat.modified.moment() + @lag { return :yes }
+    FileInfo.has_writer_in(folder, name)
+  }
+}
+
+fn main_with_slow_closes(lag: Duration) -> u8 {
+  with FileInfo = SlowCloses { lag } { main() }
+}
+
+// Checks all that --once prints, and its exit code. The lines are those of its report.
+pub fn expect_report(options: Str, exit_code: Int, lines: [Text]) {
+  outcome = run_command("drop {options} --once")
+  expect outcome.stdout == "{lines.join("\n")}\n\n" and outcome.exit_code == exit_code
+}
+
+pub fn expect_once(files: [(Str, [u8])], exit_code: Int, lines: [Text]) {
+  with_files(files, () => expect_report(usual_limits, exit_code, lines))
+}
+
+// Also checks the same folder without --offers, since they have to leave the rest as it was.
+pub fn expect_offers(files: [(Str, [u8])], limits: Str, reach: Int, exit_code: Int, lines: [Text]) {
+  last = lines.find_where(line => line.starts_with("Windows over")) else panic("it's always there")
+  with_files(files, () => {
+    expect_report("{limits} --offers {reach}", exit_code, lines)
+    expect_report(limits, exit_code, lines[..=last])
+  })
+}
+
+// Starts the watcher on a folder where BA has one flight, and waits for its first report.
+pub fn with_watcher(close_lag: Duration? = none, scene: fn(HostProcess)) {
+  with_files([("drop/BA.txt", "07:00 ARR BA1\nEND\n")], close_lag: close_lag, () => {
+    if close_lag is not none { wait(1s) }  // So that BA's first close has taken effect.
+    process = start_command(arguments)
+    expect settled_report(process) == no_breaches("BA 1")
+    scene(process)
+    process.signal(:term)
+  })
+}
+
+// Acts as another program on the watcher's machine.
+pub fn on_host(steps: fn() fails io.Error) {
+  main_host().run_function(() => steps() catch e { panic("a file call failed: {e}") })
+}
+
 // Returns a running watcher's reports, without their times.
-fn all_reports(stdout: Str) -> List<Text> {
+pub fn all_reports(stdout: Str) -> List<Text> {
   stdout.split_text("Recheck at ").list()[1..].map(report => report.trim().lines()[1..].join("\n"))
 }
 
-fn last_report(stdout: Str) -> Text { all_reports(stdout).last() else "no report" }
+pub fn last_report(stdout: Str) -> Text { all_reports(stdout).last() else "no report" }
+
+pub fn settled_report(process: HostProcess) -> Text {
+  wait(1s)
+  last_report(process.stdout())
+}
+
+// The text of a report with no window over a limit. Any lines about files may follow the counts.
+pub fn no_breaches(counted: Str) -> Text { "Movements counted: {counted}\nWindows over a limit: 0" }
 
 test "a day that's within its limits exits with 0" with scenarios {
   with_files([("drop/BA.txt", "07:00 ARR BA1\n07:00 DEP BA2\nEND\n")], () => {
@@ -51,16 +126,6 @@ test "two airlines that each fit are over a limit together" with scenarios {
         """
     },
   )
-}
-
-// Checks all that --once prints, and its exit code. The lines are those of its report.
-fn expect_report(options: Str, exit_code: Int, lines: [Text]) {
-  outcome = run_command("drop {options} --once")
-  expect outcome.stdout == "{lines.join("\n")}\n\n" and outcome.exit_code == exit_code
-}
-
-fn expect_once(files: [(Str, [u8])], exit_code: Int, lines: [Text]) {
-  with_files(files, () => expect_report(usual_limits, exit_code, lines))
 }
 
 test "a half-written file is reported, and its flights don't count" with scenarios {
@@ -99,30 +164,6 @@ test "a wrong command line exits with 2, and reports on no windows" with scenari
   })
 }
 
-// Starts the watcher on a folder where BA has one flight, and waits for its first report.
-fn with_watcher(close_lag: Duration? = none, scene: fn(HostProcess)) {
-  with_files([("drop/BA.txt", "07:00 ARR BA1\nEND\n")], close_lag: close_lag, () => {
-    if close_lag is not none { wait(1s) }  // So that BA's first close has taken effect.
-    process = start_command(arguments)
-    expect settled_report(process) == no_breaches("BA 1")
-    scene(process)
-    process.signal(:term)
-  })
-}
-
-fn settled_report(process: HostProcess) -> Text {
-  wait(1s)
-  last_report(process.stdout())
-}
-
-// Acts as another program on the watcher's machine.
-fn on_host(steps: fn() fails io.Error) {
-  main_host().run_function(() => steps() catch e { panic("a file call failed: {e}") })
-}
-
-// The text of a report with no window over a limit. Any lines about files may follow the counts.
-fn no_breaches(counted: Str) -> Text { "Movements counted: {counted}\nWindows over a limit: 0" }
-
 test "a file is picked up as it lands, replaced, and withdrawn when it's removed" with scenarios {
   with_watcher(process => {
     write_file("drop/LH.txt", "07:59 ARR LH1\nEND\n")
@@ -157,37 +198,6 @@ test "an upload that dies leaves the last version in force until a whole one lan
     write_file("drop/BA.txt", "09:00 ARR BA1\n11:00 ARR BA2\n13:00 ARR BA3\nEND\n")
     expect settled_report(process) == no_breaches("BA 3")
   })
-}
-
-// Says that BA's file is still open for `lag` after its last write.
-type SlowCloses { lag: Duration }
-
-SlowCloses is FileInfo {
-  forward stat,
-    stat_of,
-    id_of,
-    open_parent,
-    read_folder,
-    read_names,
-    read_link_in,
-    disk_space,
-    get_attribute,
-    read_attributes,
-    check_access,
-    real_path_of,
-    take_cause,
-    forget_causes,
-    are_new_files_private
-
-  fn has_writer_in(self, folder: system.OpenFile, name: [u8]) -> FileInfo.has_writer_in {
-    found = io.stat("drop/BA.txt") catch e { panic("a file call failed: {e}") }
-    if found is some(stat) and Clock.now() < stat.modified.moment() + @lag { return :yes }
-    FileInfo.has_writer_in(folder, name)
-  }
-}
-
-fn main_with_slow_closes(lag: Duration) -> u8 {
-  with FileInfo = SlowCloses { lag } { main() }
 }
 
 const lacks_end = "BA.txt doesn't end with END, so its last complete version counts"
@@ -723,31 +733,6 @@ test "a breach's flights are all in the log, however many there are" with scenar
   })
 }
 
-test "a comment that hides a flight behind a carriage return is a bad line" with scenarios {
-  expect_once([("drop/BA.txt", "07:00 ARR BA1\n# extra\r07:05 ARR BA2\nEND\n")], 1, [
-    "Movements counted: BA 1",
-    "BA.txt line 2 isn't counted: a carriage return hides the rest of the line",
-    "Windows over a limit: 0",
-  ])
-}
-
-test "a comment that hides a flight after END holds its file up" with scenarios {
-  expect_once([("drop/BA.txt", "07:00 ARR BA1\nEND\n# late\r07:05 ARR BA2\n")], 1, [
-    "Movements counted: none",
-    "BA.txt doesn't end with END, so it isn't counted",
-    "Windows over a limit: 0",
-  ])
-}
-
-test "a carriage return that hides nothing is only white space" with scenarios {
-  contents = "# winter\r\n07:00 ARR BA1\r\n# twice converted\r\r\n\r# line feed first\r \t\n"
-    + "09:00 ARR BA2\r\nEND\r\n# bye\r"
-  expect_once([("drop/BA.txt", contents)], 0, [
-    "Movements counted: BA 2",
-    "Windows over a limit: 0",
-  ])
-}
-
 test "a misnamed file is in the report, and exits with 1" with scenarios {
   expect_once(
     [("drop/BA.txt", "07:00 ARR BA1\nEND\n"), ("drop/lh.txt", "07:05 ARR LH1\nEND\n")],
@@ -1010,16 +995,6 @@ test "no report is silent about a file that's renamed, at whatever point of a ch
   })
 }
 
-// Also checks the same folder without --offers, since they have to leave the rest as it was.
-fn expect_offers(files: [(Str, [u8])], limits: Str, reach: Int, exit_code: Int, lines: [Text]) {
-  last = lines.find_where(line => line.starts_with("Windows over")) else panic("it's always there")
-  with_files(files, () => {
-    expect_report("{limits} --offers {reach}", exit_code, lines)
-    expect_report(limits, exit_code, lines[..=last])
-  })
-}
-
-const quarter_limits = "--hour 9/9/9 --quarter 1/1/2"
 const clash_warning = "These offers may clash with flights that aren't counted"
 
 test "a flight that doesn't fit is offered its nearest free time" with scenarios {
@@ -1218,174 +1193,4 @@ test "the log has each movement that has to move, after the breaches" with scena
         `"level":"warn","msg":"no free time","movement":"00:02 ARR BA3","within_minutes":20}`,
       ]
   })
-}
-
-test "a flight with a comment counts, with or without a space before the #" with scenarios {
-  files: List<(Str, [u8])> = [
-    ("drop/BA.txt", "07:00 ARR BA1 # A320\n07:30 DEP BA2\t# was 07:25\nEND\n"),
-    ("drop/LH.txt", "07:58 ARR LH1#2\nEND\n"),
-  ]
-
-  expect_once(files, 1, [
-    "Movements counted: BA 2, LH 1",
-    "60 min 06:59-07:58 arrivals 2, limit 1, beyond it: 07:58 ARR LH1",
-    "60 min 07:00-07:59 arrivals 2, limit 1, beyond it: 07:58 ARR LH1",
-    "Windows over a limit: 2",
-  ])
-}
-
-test "a comment may be empty or hold any text, on END too" with scenarios {
-  contents = "# winter\r\n07:00 ARR BA1 # from Zürich\r\n07:30 DEP BA2 #\r\n"
-    + "09:00 ARR BA3A # gate #4\r\nEND # 3 movements\r\n# bye\r\n"
-  expect_once([("drop/BA.txt", contents), ("drop/LH.txt", "END#no flights today")], 0, [
-    "Movements counted: BA 3, LH 0",
-    "Windows over a limit: 0",
-  ])
-}
-
-test "a flight or an END inside a comment is only text" with scenarios {
-  expect_once(
-    [("drop/BA.txt", "07:00 ARR BA1 # 07:05 ARR BA2\n12:00 ARR BA2 # END\nEND # 12:05 ARR BA3\n")],
-    0,
-    ["Movements counted: BA 2", "Windows over a limit: 0"],
-  )
-}
-
-test "an END that's in a comment, or is cut by one, doesn't close a file" with scenarios {
-  files: List<(Str, [u8])> = [
-    ("drop/BA.txt", "07:00 ARR BA1 # A320\nEND # done\n"),
-    ("drop/LH.txt", "12:00 DEP LH1 # END\n"),
-    ("drop/U2.txt", "13:00 DEP U21\nEN#D\n"),
-  ]
-
-  expect_once(files, 1, [
-    "Movements counted: BA 1",
-    "LH.txt doesn't end with END, so it isn't counted",
-    "U2.txt doesn't end with END, so it isn't counted",
-    "Windows over a limit: 0",
-  ])
-}
-
-test "a mistake before a comment is listed with its own number and reason" with scenarios {
-  contents = "24:00 ARR BA1 # late\n07:00 ARR # BA2\n07:00 ARR LH3 # shared\n"
-    + "END # of the morning\n18:00 DEP BA4#5\n20:00 DEP BA4 # again\n"
-    + "21:00 DEP BA6 A320 # type\n22:00 DEP BA#7\nEND\n"
-  expect_once([("drop/BA.txt", contents)], 1, [
-    "Movements counted: BA 1",
-    "BA.txt line 1 isn't counted: the time has to be from 00:00 to 23:59",
-    "BA.txt line 2 isn't counted: expected a time, ARR or DEP, and a flight",
-    "BA.txt line 3 isn't counted: the flight is another airline's",
-    "BA.txt line 4 isn't counted: END has to be the last line",
-    "BA.txt line 6 isn't counted: an earlier line has the same flight and direction",
-    "BA.txt line 7 isn't counted: expected a time, ARR or DEP, and a flight",
-    "BA.txt line 8 isn't counted: the flight has to be like BA123",
-    "Windows over a limit: 0",
-  ])
-}
-
-test "a flight with a comment keeps its time from being offered to another" with scenarios {
-  files: List<(Str, [u8])> = [
-    ("drop/BA.txt", "07:00 ARR BA1\nEND\n"),
-    ("drop/LH.txt", "08:58 ARR LH1 # agreed by phone\nEND\n"),
-    ("drop/U2.txt", "07:59 ARR U21 # new\nEND\n"),
-  ]
-
-  expect_offers(files, usual_limits, 120, 1, [
-    "Movements counted: BA 1, LH 1, U2 1",
-    "60 min 07:00-07:59 arrivals 2, limit 1, beyond it: 07:59 ARR U21",
-    "60 min 07:59-08:58 arrivals 2, limit 1, beyond it: 08:58 ARR LH1",
-    "Windows over a limit: 2",
-    "Move 07:59 ARR U21 to 06:00 (-119 min)",
-    "Offers: 1, no free time: 0",
-  ])
-}
-
-test "a comment after a flight or END can't hide text behind a carriage return" with scenarios {
-  files: List<(Str, [u8])> = [
-    ("drop/BA.txt", "07:00 ARR BA1 # A320\r07:05 ARR BA2\n09:00 ARR BA3\r# A321\r \r\nEND\n"),
-    ("drop/LH.txt", "12:00 DEP LH1\nEND # late\r12:05 DEP LH2\n"),
-  ]
-
-  expect_once(files, 1, [
-    "Movements counted: BA 1",
-    "LH.txt doesn't end with END, so it isn't counted",
-    "BA.txt line 1 isn't counted: a carriage return hides the rest of the line",
-    "Windows over a limit: 0",
-  ])
-}
-
-test "a running watcher reads comments too, and neither reports nor logs them" with scenarios {
-  with_watcher(process => {
-    write_file("drop/LH.txt", "07:59 ARR LH1 # remark\nnoon DEP LH2 # remark\nEND # remark\n")
-    expect settled_report(process) == """
-      Movements counted: BA 1, LH 1
-      LH.txt line 2 isn't counted: the time has to be from 00:00 to 23:59
-      60 min 07:00-07:59 arrivals 2, limit 1, beyond it: 07:59 ARR LH1
-      Windows over a limit: 1
-      """
-    expect not process.stdout().contains("remark") and not process.stderr().contains("remark")
-  })
-}
-
-test "a byte order mark is ignored after a comment line" with scenarios {
-  expect_once([("drop/BA.txt", "# winter\n\u{feff}07:00 ARR BA1\nEND\n")], 0, [
-    "Movements counted: BA 1",
-    "Windows over a limit: 0",
-  ])
-}
-
-test "joined exports count, with a byte order mark on each line" with scenarios {
-  contents = "\u{feff}07:00 ARR BA1\r\n\u{feff}07:59 ARR BA2 # second export\r\n\u{feff}END\r\n"
-  expect_offers([("drop/BA.txt", contents)], usual_limits, 30, 1, [
-    "Movements counted: BA 2",
-    "60 min 07:00-07:59 arrivals 2, limit 1, beyond it: 07:59 ARR BA2",
-    "Windows over a limit: 1",
-    "Move 07:59 ARR BA2 to 08:00 (+1 min)",
-    "Offers: 1, no free time: 0",
-  ])
-}
-
-test "after a byte order mark, a blank, a comment, a mistake or END is judged as usual"
-    with scenarios {
-  contents = "07:00 ARR BA1\n\u{feff}\n\u{feff}# 07:05 ARR BA9\n\u{feff}09:00 ARR BA1\n"
-    + "\u{feff}11:00 ARR LH1\n\u{feff}END\n\u{feff}  13:00 DEP BA2\nEND\n\u{feff}# sent\n\u{feff}"
-  expect_once([("drop/BA.txt", contents)], 1, [
-    "Movements counted: BA 2",
-    "BA.txt line 4 isn't counted: an earlier line has the same flight and direction",
-    "BA.txt line 5 isn't counted: the flight is another airline's",
-    "BA.txt line 6 isn't counted: END has to be the last line",
-    "Windows over a limit: 0",
-  ])
-}
-
-test "a second byte order mark, or one elsewhere before a comment, makes a bad line"
-    with scenarios {
-  contents = "\u{feff}\u{feff}07:00 ARR BA1\n \u{feff}09:00 ARR BA2\n11:00 \u{feff}ARR BA3\n"
-    + "13:00 ARR BA4\u{feff}\n15:00 ARR BA5 # \u{feff}\n\u{feff}\u{feff}17:00 ARR BA6\nEND\n"
-  expect_once([("drop/BA.txt", contents)], 1, [
-    "Movements counted: BA 1",
-    "BA.txt line 1 isn't counted: the time has to be from 00:00 to 23:59",
-    "BA.txt line 2 isn't counted: the time has to be from 00:00 to 23:59",
-    "BA.txt line 3 isn't counted: expected ARR or DEP after the time",
-    "BA.txt line 4 isn't counted: the flight has to be like BA123",
-    "BA.txt line 6 isn't counted: the time has to be from 00:00 to 23:59",
-    "Windows over a limit: 0",
-  ])
-}
-
-test "only a carriage return is taken to start a new line in a comment" with scenarios {
-  files: List<(Str, [u8])> = [
-    (
-      "drop/BA.txt",
-      "07:00 ARR BA1 # x\u{2028}07:05 ARR BA2\n09:00 ARR BA3 # x\r09:05 ARR BA4\nEND\n",
-    ),
-    ("drop/LH.txt", "12:00 ARR LH1\nEND # x\r12:05 ARR LH2\n"),
-  ]
-
-  expect_once(files, 1, [
-    "Movements counted: BA 1",
-    "LH.txt doesn't end with END, so it isn't counted",
-    "BA.txt line 2 isn't counted: a carriage return hides the rest of the line",
-    "Windows over a limit: 0",
-  ])
 }
