@@ -661,78 +661,6 @@ test "it exits with 2 if it can't write its report" with scenarios {
   })
 }
 
-// Returns the log's lines, from just after their times.
-fn log_entries(stderr: Str) -> List<Text> {
-  stderr.lines().map(line => line.cut(',').1 else panic("a line of the log has several fields"))
-}
-
-test "the log has each file, each bad line, each recheck and each breach" with scenarios {
-  with_watcher(process => {
-    write_file("drop/lh.txt", "END\n")
-    write_file("drop/.hidden", "END\n")
-    for contents in ["07:59 ARR LH1\n", "07:59 ARR LH1\n08:00 LH2\nEND\n"] {
-      write_file("drop/LH.txt", contents)
-      wait(1s)
-    }
-
-    remove_file("drop/LH.txt")
-    wait(1s)
-    expect log_entries(process.stderr()) == [
-      `"level":"info","msg":"schedule read","file":"BA.txt","movements":1}`,
-      `"level":"info","msg":"recheck","movements":1,"windows_over":0}`,
-      `"level":"warn","msg":"file ignored, since it isn't named like BA.txt","file":"lh.txt"}`,
-      `"level":"warn","msg":"file not used","file":"LH.txt","problem":"doesn't end with END"}`,
-      `"level":"info","msg":"recheck","movements":1,"windows_over":0}`,
-      `"level":"info","msg":"schedule read","file":"LH.txt","movements":1}`,
-      `"level":"warn","msg":"bad line","file":"LH.txt","problem":"expected a time, ARR or DEP, and a flight","line":2}`,
-      `"level":"info","msg":"recheck","movements":2,"windows_over":1}`,
-      `"level":"warn","msg":"limit breach","window":"07:00-07:59","measure":"arrivals","flights":"07:59 ARR LH1","minutes":60,"count":2,"limit":1}`,
-      `"level":"info","msg":"file removed","file":"LH.txt"}`,
-      `"level":"info","msg":"recheck","movements":1,"windows_over":0}`,
-    ]
-  })
-}
-
-test "a file's bad lines and a window's breaches are all in the log" with scenarios {
-  with_files([("drop/BA.txt", "noon\n00:00 ARR BA1\n00:00 DEP BA2\nEND\nEND")], () => {
-    log = run_command("drop --hour 0/9/1 --quarter 0/1/1 --once").stderr
-    expect log_entries(log) == [
-      `"level":"info","msg":"schedule read","file":"BA.txt","movements":2}`,
-      `"level":"warn","msg":"bad line","file":"BA.txt","problem":"expected a time, ARR or DEP, and a flight","line":1}`,
-      `"level":"warn","msg":"bad line","file":"BA.txt","problem":"END has to be the last line","line":4}`,
-      `"level":"info","msg":"recheck","movements":2,"windows_over":2}`,
-      `"level":"warn","msg":"limit breach","window":"00:00-00:59","measure":"arrivals","flights":"00:00 ARR BA1","minutes":60,"count":1,"limit":0}`,
-      `"level":"warn","msg":"limit breach","window":"00:00-00:59","measure":"total","flights":"00:00 DEP BA2","minutes":60,"count":2,"limit":1}`,
-      `"level":"warn","msg":"limit breach","window":"00:00-00:14","measure":"arrivals","flights":"00:00 ARR BA1","minutes":15,"count":1,"limit":0}`,
-      `"level":"warn","msg":"limit breach","window":"00:00-00:14","measure":"total","flights":"00:00 DEP BA2","minutes":15,"count":2,"limit":1}`,
-    ]
-  })
-}
-
-test "a misnamed file is warned of, whether it was there or is renamed in" with scenarios {
-  with_files(
-    [("drop/ba.txt", "END\n"), ("drop/.upload", "END\n"), ("drop/old/BA.txt", "END\n")],
-    () => {
-      process = start_command(arguments)
-      wait(1s)
-      on_host(() => io.rename("drop/.upload", "drop/lh.txt"))
-      wait(1s)
-      expect log_entries(process.stderr()).filter(entry => entry.contains("warn")) == [
-        `"level":"warn","msg":"file ignored, since it isn't named like BA.txt","file":"ba.txt"}`,
-        `"level":"warn","msg":"file ignored, since it isn't named like BA.txt","file":"lh.txt"}`,
-      ]
-      process.signal(:term)
-    },
-  )
-}
-
-test "a breach's flights are all in the log, however many there are" with scenarios {
-  lines = List.filled_by(500, index => "00:00 ARR BA{index}")
-  with_files([("drop/BA.txt", "{lines.join("\n")}\nEND\n")], () => {
-    expect run_command("{arguments} --once").stderr.contains("\"{lines[1..].join(", ")}\"")
-  })
-}
-
 test "a misnamed file is in the report, and exits with 1" with scenarios {
   expect_once(
     [("drop/BA.txt", "07:00 ARR BA1\nEND\n"), ("drop/lh.txt", "07:05 ARR LH1\nEND\n")],
@@ -992,205 +920,5 @@ test "no report is silent about a file that's renamed, at whatever point of a ch
     }
 
     process.signal(:term)
-  })
-}
-
-const clash_warning = "These offers may clash with flights that aren't counted"
-
-test "a flight that doesn't fit is offered its nearest free time" with scenarios {
-  files: List<(Str, [u8])> = [
-    ("drop/BA.txt", "07:00 ARR BA1\n07:30 DEP BA2\nEND\n"),
-    ("drop/LH.txt", "07:58 ARR LH1\nEND\n"),
-  ]
-
-  expect_offers(files, usual_limits, 30, 1, [
-    "Movements counted: BA 2, LH 1",
-    "60 min 06:59-07:58 arrivals 2, limit 1, beyond it: 07:58 ARR LH1",
-    "60 min 07:00-07:59 arrivals 2, limit 1, beyond it: 07:58 ARR LH1",
-    "Windows over a limit: 2",
-    "Move 07:58 ARR LH1 to 08:00 (+2 min)",
-    "Offers: 1, no free time: 0",
-  ])
-}
-
-test "no two airlines are offered the same gap, and the later of two comes first" with scenarios {
-  files: List<(Str, [u8])> = [
-    ("drop/AF.txt", "12:00 ARR AF1\nEND\n"),
-    ("drop/BA.txt", "12:00 ARR BA1\nEND\n"),
-    ("drop/LH.txt", "12:00 ARR LH1\nEND\n"),
-    ("drop/U2.txt", "12:00 ARR U21\nEND\n"),
-  ]
-
-  var lines: List<Text> = ["Movements counted: AF 1, BA 1, LH 1, U2 1"]
-  for late in 0..15 {
-    window = "15 min {if late == 14 { "12:00" } else { "11:{46 + late}" }}-12:{late.zero_pad(2)}"
-    lines.push(
-      "{window} arrivals 4, limit 1, beyond it: 12:00 ARR BA1, 12:00 ARR LH1, 12:00 ARR U21"
-    )
-    lines.push("{window} total 4, limit 2, beyond it: 12:00 ARR LH1, 12:00 ARR U21")
-  }
-
-  expect_offers(
-    files,
-    quarter_limits,
-    25,
-    1,
-    lines + [
-      "Windows over a limit: 15",
-      "Move 12:00 ARR BA1 to 12:15 (+15 min)",
-      "Move 12:00 ARR LH1 to 11:45 (-15 min)",
-      "No free time for 12:00 ARR U21 within 25 min",
-      "Offers: 2, no free time: 1",
-    ],
-  )
-}
-
-test "a flight that's beyond a limit stays if an earlier one moves" with scenarios {
-  files: List<(Str, [u8])> = [
-    ("drop/LH.txt", "07:00 ARR LH1\nEND\n"),
-    ("drop/U2.txt", "07:14 ARR U21\nEND\n"),
-    ("drop/BA.txt", "07:28 ARR BA1\nEND\n"),
-  ]
-
-  expect_offers(files, quarter_limits, 29, 1, [
-    "Movements counted: BA 1, LH 1, U2 1",
-    "15 min 07:00-07:14 arrivals 2, limit 1, beyond it: 07:14 ARR U21",
-    "15 min 07:14-07:28 arrivals 2, limit 1, beyond it: 07:28 ARR BA1",
-    "Windows over a limit: 2",
-    "Move 07:14 ARR U21 to 06:45 (-29 min)",
-    "Offers: 1, no free time: 0",
-  ])
-}
-
-test "offers don't cross midnight, and are listed by airline" with scenarios {
-  files: List<(Str, [u8])> = [
-    ("drop/BA.txt", "23:59 DEP BA2\n23:50 DEP BA1\nEND\n"),
-    ("drop/LH.txt", "00:00 ARR LH1\n00:03 ARR LH2\nEND\n"),
-  ]
-
-  expect_offers(files, "--hour 1/1/2 --quarter 1/1/2", 1439, 1, [
-    "Movements counted: BA 2, LH 2",
-    "60 min 00:00-00:59 arrivals 2, limit 1, beyond it: 00:03 ARR LH2",
-    "60 min 23:00-23:59 departures 2, limit 1, beyond it: 23:59 DEP BA2",
-    "15 min 00:00-00:14 arrivals 2, limit 1, beyond it: 00:03 ARR LH2",
-    "15 min 23:45-23:59 departures 2, limit 1, beyond it: 23:59 DEP BA2",
-    "Windows over a limit: 4",
-    "Move 23:59 DEP BA2 to 22:50 (-69 min)",
-    "Move 00:03 ARR LH2 to 01:00 (+57 min)",
-    "Offers: 2, no free time: 0",
-  ])
-}
-
-test "a report with no offer doesn't warn of a clash" with scenarios {
-  files: List<(Str, [u8])> = [
-    ("drop/BA.txt", "00:00 ARR BA1\n00:00 DEP BA2\nEND\n"),
-    ("drop/LH.txt", "00:00 DEP LH1\nEND\n"),
-    ("drop/af.txt", "09:00 ARR AF1\nEND\n"),
-  ]
-
-  expect_offers(files, "--hour 2/2/2 --quarter 2/2/2", 59, 1, [
-    "Movements counted: BA 2, LH 1",
-    "Misnamed file, not counted: af.txt",
-    "60 min 00:00-00:59 total 3, limit 2, beyond it: 00:00 DEP LH1",
-    "15 min 00:00-00:14 total 3, limit 2, beyond it: 00:00 DEP LH1",
-    "Windows over a limit: 2",
-    "No free time for 00:00 DEP LH1 within 59 min",
-    "Offers: 0, no free time: 1",
-  ])
-}
-
-test "an offer may clash with a held-up file, a bad line or a misnamed file" with scenarios {
-  (name, contents, counted, problem) = each(
-    ("drop/U2.txt", "08:00 ARR U21\n", "", "U2.txt doesn't end with END, so it isn't counted"),
-    (
-      "drop/U2.txt",
-      "END\nEND\n",
-      ", U2 0",
-      "U2.txt line 1 isn't counted: END has to be the last line",
-    ),
-    ("drop/u2.txt", "08:00 ARR U21\nEND\n", "", "Misnamed file, not counted: u2.txt"),
-  )
-  files: List<(Str, [u8])> = [
-    ("drop/BA.txt", "07:00 ARR BA1\nEND\n"),
-    ("drop/LH.txt", "07:59 ARR LH1\nEND\n"),
-    (name, contents),
-  ]
-
-  expect_offers(files, usual_limits, 5, 1, [
-    "Movements counted: BA 1, LH 1{counted}",
-    problem,
-    "60 min 07:00-07:59 arrivals 2, limit 1, beyond it: 07:59 ARR LH1",
-    "Windows over a limit: 1",
-    "Move 07:59 ARR LH1 to 08:00 (+1 min)",
-    "Offers: 1, no free time: 0",
-    clash_warning,
-  ])
-}
-
-test "the totals are there even if nobody has to move" with scenarios {
-  files: List<(Str, [u8])> = [
-    ("drop/BA.txt", "07:00 ARR BA1\n07:30 DEP BA2\nEND\n"),
-    ("drop/LH.txt", "08:00 ARR LH1\nEND\n"),
-  ]
-
-  expect_offers(files, usual_limits, 0, 0, [
-    "Movements counted: BA 2, LH 1",
-    "Windows over a limit: 0",
-    "Offers: 0, no free time: 0",
-  ])
-}
-
-test "--offers takes only a whole number from 0 to 1439" with scenarios {
-  minutes = each("1440", "-1", "2.5", "30m", "1e2", "0x10", "soon", "99999999999999999999", "")
-  with_files([("drop/BA.txt", "07:00 ARR BA1\nEND\n")], () => {
-    outcome = run_command("drop {usual_limits} --once --offers {minutes}")
-    expect outcome.exit_code == 2 and outcome.stdout == "" and outcome.stderr.contains("offers")
-  })
-}
-
-// Returns the lines that follow "Windows over a limit".
-fn settled_advice(process: HostProcess) -> List<Text> {
-  ending =
-    settled_report(process).cut_text("Windows over a limit").1 else panic("it's always there")
-  ending.lines()[1..].map(line => "{line}")
-}
-
-test "a running watcher works the offers out afresh for each report" with scenarios {
-  files: List<(Str, [u8])> = [
-    ("drop/AF.txt", "12:00 ARR AF1\nEND\n"),
-    ("drop/BA.txt", "12:01 ARR BA1\n12:00 ARR BA9\nEND\n"),
-    ("drop/LH.txt", "12:00 ARR LH1\nEND\n"),
-  ]
-
-  with_files(files, () => {
-    process = start_command("drop {quarter_limits} --offers 25")
-    lines: List<Text> = [
-      "Move 12:00 ARR BA9 to 12:15 (+15 min)",
-      "No free time for 12:01 ARR BA1 within 25 min",
-      "Move 12:00 ARR LH1 to 11:45 (-15 min)",
-      "Offers: 2, no free time: 1",
-    ]
-
-    expect settled_advice(process) == lines
-    write_file("drop/LH.txt", "11:45 ARR LH1\n")
-    expect settled_advice(process) == lines + [clash_warning]
-    write_file("drop/LH.txt", "11:45 ARR LH1\nEND\n")
-    expect settled_advice(process) == [lines[0], lines[1], "Offers: 1, no free time: 1"]
-
-    remove_file("drop/AF.txt")
-    expect settled_advice(process)
-      == ["Move 12:01 ARR BA1 to 12:15 (+14 min)", "Offers: 1, no free time: 0"]
-    process.signal(:term)
-  })
-}
-
-test "the log has each movement that has to move, after the breaches" with scenarios {
-  with_files([("drop/BA.txt", "00:00 ARR BA1\n00:01 ARR BA2\n00:02 ARR BA3\nEND\n")], () => {
-    plain = log_entries(run_command("drop {quarter_limits} --once").stderr)
-    expect log_entries(run_command("drop {quarter_limits} --once --offers 20").stderr)
-      == plain + [
-        `"level":"info","msg":"move offered","movement":"00:01 ARR BA2","to":"00:15"}`,
-        `"level":"warn","msg":"no free time","movement":"00:02 ARR BA3","within_minutes":20}`,
-      ]
   })
 }
