@@ -1,5 +1,5 @@
-// Runs the real main on a simulated machine. The tests here are of its options and its exit status.
-// The rest are in end_to_end/, a file for each subject, and share these helpers.
+// Runs the real main on a simulated machine. The tests here are of its options, its counts and its
+// exit status. The rest are in end_to_end/, a file for each subject, and share these helpers.
 import io
 import system
 import server/scenarios { HostProcess, main_host, run_command, start_command, wait }
@@ -8,8 +8,7 @@ pub const arguments = "drop --hour 1/1/2 --quarter 1/1/2"
 pub const usual_limits = "--hour 1/2/3 --quarter 1/1/2"
 pub const quarter_limits = "--hour 9/9/9 --quarter 1/1/2"
 
-// Linux reports a close before it takes effect, which the simulated disk only does with
-// `close_lag`.
+// Linux reports a close before it takes effect. The simulated disk only does so with `close_lag`.
 pub fn with_files(files: [(Str, [u8])], close_lag: Duration? = none, scene: fn()) {
   if close_lag is some(lag) {
     scenarios.run(() => main_with_slow_closes(lag), autostart: false, files: files, scene)
@@ -122,6 +121,35 @@ test "two airlines that each fit are over a limit together" with scenarios {
   )
 }
 
+test "flights in one minute go by airline, number, letter and then direction" with scenarios {
+  files: List<(Str, [u8])> = [
+    ("drop/BA.txt", "00:00 DEP BA10\n00:00 ARR BA10A\n00:00 ARR BA010\n00:00 DEP BA9\nEND\n"),
+    ("drop/AF.txt", "00:00 DEP AF70\nEND\n"),
+  ]
+
+  beyond = "00:00 DEP BA9, 00:00 ARR BA10, 00:00 DEP BA10, 00:00 ARR BA10A"
+  with_files(files, () => expect_report("--hour 9/9/9 --quarter 9/9/1", 1, [
+    "Movements counted: AF 1, BA 4",
+    "15 min 00:00-00:14 total 5, limit 1, beyond it: {beyond}",
+    "Windows over a limit: 1",
+  ]))
+}
+
+test "two codes are two airlines, and leading zeros don't make another flight" with scenarios {
+  files: List<(Str, [u8])> = [
+    ("drop/BA.txt", "07:00 ARR BA1\n12:00 DEP BAW2\n15:00 DEP BA1\n18:00 ARR BA001\nEND\n"),
+    ("drop/BAW.txt", "07:59 ARR BAW1\nEND\n"),
+  ]
+
+  expect_once(files, 1, [
+    "Movements counted: BA 2, BAW 1",
+    "BA.txt line 2 isn't counted: the flight is another airline's",
+    "BA.txt line 4 isn't counted: an earlier line has the same flight and direction",
+    "60 min 07:00-07:59 arrivals 2, limit 1, beyond it: 07:59 ARR BAW1",
+    "Windows over a limit: 1",
+  ])
+}
+
 test "a bad line or an incomplete file exits with 1" with scenarios {
   with_files([("drop/BA.txt", each("07:00 ARR\nEND\n", "07:00 ARR BA1\n"))], () => {
     expect run_command("{arguments} --once").exit_code == 1
@@ -143,6 +171,15 @@ test "a wrong command line exits with 2, and reports on no windows" with scenari
     outcome = run_command(misuse.arguments)
     expect outcome.exit_code == 2 and outcome.stdout == ""
     expect outcome.stderr.contains(misuse.message)
+  })
+}
+
+test "--once also exits with 2 for wrong limits or a missing folder" with scenarios {
+  (options, message) =
+    each(("drop --hour 1/2/3 --quarter 1/1/4", "quarter"), ("nowhere {usual_limits}", "folder"))
+  with_files([("drop/BA.txt", "07:00 ARR BA1\nEND\n")], () => {
+    outcome = run_command("{options} --once")
+    expect outcome.exit_code == 2 and outcome.stdout == "" and outcome.stderr.contains(message)
   })
 }
 

@@ -82,6 +82,20 @@ test "a flight with a comment keeps its time from being offered to another" with
   ])
 }
 
+test "a NUL byte holds a file up even in a comment, and an empty file lacks END" with scenarios {
+  files: List<(Str, [u8])> = [
+    ("drop/BA.txt", "07:00 ARR BA1\n09:00 ARR BA2 # A3\u{0}\nEND\n"),
+    ("drop/LH.txt", ""),
+  ]
+
+  expect_once(files, 1, [
+    "Movements counted: none",
+    "BA.txt has a NUL byte in line 2, so it isn't counted",
+    "LH.txt doesn't end with END, so it isn't counted",
+    "Windows over a limit: 0",
+  ])
+}
+
 test "a running watcher reads comments too, and neither reports nor logs them" with scenarios {
   with_watcher(process => {
     write_file("drop/LH.txt", "07:59 ARR LH1 # remark\nnoon DEP LH2 # remark\nEND # remark\n")
@@ -130,6 +144,17 @@ test "a comment after a flight or END can't hide text behind a carriage return" 
     "Movements counted: BA 1",
     "LH.txt doesn't end with END, so it isn't counted",
     "BA.txt line 1 isn't counted: a carriage return hides the rest of the line",
+    "Windows over a limit: 0",
+  ])
+}
+
+test "a line that hides text keeps its own mistake, and makes no later line a repeat"
+    with scenarios {
+  contents = "07:00 ARR BA1 # was\r06:55\n07:05 ARR BA1\n09:00 IN BA2 # x\ry\n11:00\rDEP BA3\nEND\n"
+  expect_once([("drop/BA.txt", contents)], 1, [
+    "Movements counted: BA 2",
+    "BA.txt line 1 isn't counted: a carriage return hides the rest of the line",
+    "BA.txt line 3 isn't counted: expected ARR or DEP after the time",
     "Windows over a limit: 0",
   ])
 }

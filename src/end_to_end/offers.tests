@@ -1,6 +1,8 @@
 // What --offers adds to a report.
 import server/scenarios { HostProcess, remove_file, run_command, start_command, write_file }
-import ../main { expect_offers, quarter_limits, settled_report, usual_limits, with_files }
+import ../main {
+  expect_offers, expect_report, quarter_limits, settled_report, usual_limits, with_files,
+}
 
 const clash_warning = "These offers may clash with flights that aren't counted"
 
@@ -145,6 +147,27 @@ test "the totals are there even if nobody has to move" with scenarios {
     "Windows over a limit: 0",
     "Offers: 0, no free time: 0",
   ])
+}
+
+test "the totals are there even for an empty day" with scenarios {
+  expect_offers([("drop/.keep", "")], usual_limits, 30, 0, [
+    "Movements counted: none",
+    "Windows over a limit: 0",
+    "Offers: 0, no free time: 0",
+  ])
+}
+
+test "--offers takes a sign and leading zeros, and a limit of 0 leaves no free time"
+    with scenarios {
+  with_files([("drop/BA.txt", "23:59 DEP BA1\n12:00 ARR BA2\nEND\n")], () => {
+    expect_report("--hour 1/1/2 --quarter 1/0/2 --offers +05", 1, [
+      "Movements counted: BA 2",
+      "15 min 23:45-23:59 departures 1, limit 0, beyond it: 23:59 DEP BA1",
+      "Windows over a limit: 1",
+      "No free time for 23:59 DEP BA1 within 5 min",
+      "Offers: 0, no free time: 1",
+    ])
+  })
 }
 
 test "--offers takes only a whole number from 0 to 1439" with scenarios {
