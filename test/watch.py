@@ -11,7 +11,9 @@ import threading
 import time
 
 LIMITS = {60: (44, 46, 88), 15: (14, 15, 27)}
-COMMAND = [os.environ["PROGRAM"], "drop", "--hour", "44/46/88", "--quarter", "14/15/27"]
+PROGRAM = os.environ["PROGRAM"]
+OPTIONS = ["--hour", "44/46/88", "--quarter", "14/15/27"]
+MIB = 1 << 20
 AIRLINES = ["AF", "BA", "KL", "LH", "U2", "RYR"]
 
 
@@ -95,11 +97,16 @@ def reports():
     return [report[1:] for report in whole]
 
 
+def wait_until(is_done, complaint, seconds=30):
+    deadline = time.monotonic() + seconds
+    while not is_done():
+        assert time.monotonic() < deadline, f"{complaint}: {[each[:3] for each in reports()[-1:]]}"
+        time.sleep(0.002)
+
+
 def wait_for_report(schedules, problems=()):
-    expected, deadline = expected_report(schedules, problems), time.monotonic() + 30
-    while reports()[-1:] != [expected]:
-        assert time.monotonic() < deadline, f"expected {expected[:3]}, got {reports()[-1][:3]}"
-        time.sleep(0.05)
+    expected = expected_report(schedules, problems)
+    wait_until(lambda: reports()[-1:] == [expected], f"the last report isn't {expected[:3]}")
 
 
 def write(path, text, pause=0):
@@ -108,6 +115,44 @@ def write(path, text, pause=0):
             file.write(text[at : at + 1000])
             file.flush()
             time.sleep(pause)
+
+
+@contextlib.contextmanager
+def new_folder():
+    """Makes an empty drop folder for one test, and removes it afterwards."""
+    os.mkdir("drop")
+    try:
+        yield
+    finally:
+        shutil.rmtree("drop", ignore_errors=True)
+
+
+@contextlib.contextmanager
+def watching(path="drop", cwd=None):
+    """Runs a watcher on an empty folder, from its first report."""
+    with new_folder(), open("reports", "w") as out, open("log", "w") as log:
+        watcher = subprocess.Popen([PROGRAM, path, *OPTIONS], cwd=cwd, stdout=out, stderr=log)
+        try:
+            wait_until(reports, "there was no first report")
+            yield watcher
+        finally:
+            watcher.kill()
+            watcher.wait()
+
+
+def run_once(files, options):
+    """Returns the exit status and the report of --once, for a folder with these airlines' texts."""
+    with new_folder():
+        for airline, text in files.items():
+            with open(f"drop/{airline}.txt", "wb") as file:
+                file.write(text.encode())
+        command = [PROGRAM, "drop", *options, "--once"]
+        done = subprocess.run(command, stdout=subprocess.PIPE, stderr=subprocess.DEVNULL, timeout=60)
+    return done.returncode, done.stdout.decode()
+
+
+def files_of(schedules):
+    return {airline: contents(movements) for airline, movements in schedules.items()}
 
 
 def airlines_write_at_once(schedules):
@@ -214,27 +259,20 @@ def changes_are_lost(watcher, schedules):
     wait_for_report(schedules, ["Misnamed file, not counted: ??.txt"])
 
 
-@contextlib.contextmanager
-def watching(path="drop", cwd=None):
-    """Runs a watcher on an empty folder, from its first report."""
-    os.makedirs("drop", exist_ok=True)
-    with open("reports", "w") as out:
-        command = [COMMAND[0], path, *COMMAND[2:]]
-        watcher = subprocess.Popen(command, cwd=cwd, stdout=out, stderr=subprocess.DEVNULL)
-    try:
-        wait_until(reports, "there was no first report")
-        yield watcher
-    finally:
-        watcher.kill()
-        watcher.wait()
-        shutil.rmtree("drop", ignore_errors=True)
-
-
-def wait_until(is_done, complaint, seconds=30):
-    deadline = time.monotonic() + seconds
-    while not is_done():
-        assert time.monotonic() < deadline, complaint
-        time.sleep(0.002)
+def one_watcher_sees_a_day_through():
+    """Each step goes on from the schedules that the one before it left."""
+    with watching() as watcher:
+        schedules = {}
+        wait_for_report(schedules)
+        airlines_write_at_once(schedules)
+        a_writer_stalls_and_dies(schedules)
+        a_file_is_linked_into_place(schedules)
+        a_pipe_is_never_opened(schedules)
+        a_huge_file_is_held_up(schedules)
+        a_file_is_renamed_to_and_fro(schedules)
+        changes_are_lost(watcher, schedules)
+        shutil.rmtree("drop")
+        assert watcher.wait(30) == 2
 
 
 def finished_uploads_raise_no_alarm():
@@ -265,44 +303,52 @@ def a_file_is_removed_during_a_flood():
                 writer.wait()
 
 
-def the_working_folder_is_removed():
-    with watching(".", cwd="drop") as watcher:
+def the_folder_goes_in_every_way():
+    """Each way puts another folder in its place."""
+
+    def land_a_file():
+        write("drop/BA.txt", "END\n")
+        wait_for_report({"BA": []})
+
+    def is_removed_unused(_watcher):
         os.rmdir("drop")
         os.mkdir("drop")
         write("drop/BA.txt", "07:00 ARR BA1\n07:05 ARR BA2\nEND\n")
-        wait_until(watcher.poll, "it went on watching a folder that's gone", seconds=3)
-        assert watcher.returncode == 2
 
-
-def the_folder_goes_in_every_way():
     def is_emptied_first(_watcher):
+        land_a_file()
         os.remove("drop/BA.txt")
         wait_for_report({})
         os.rmdir("drop")
+        os.mkdir("drop")
 
     def is_removed_whole(_watcher):
+        land_a_file()
         shutil.rmtree("drop")
+        os.mkdir("drop")
 
     def is_moved(_watcher):
+        land_a_file()
         shutil.rmtree("moved", ignore_errors=True)
         os.rename("drop", "moved")
+        os.mkdir("drop")
 
     def is_removed_unheard(watcher):
         """The next folder usually gets this one's inode number."""
+        land_a_file()
         stop_and_overflow(watcher)
         shutil.rmtree("drop")
+        os.mkdir("drop")
+        watcher.send_signal(signal.SIGCONT)
 
+    ways = [is_removed_unused, is_emptied_first, is_removed_whole, is_moved, is_removed_unheard]
     outside = [(None, path) for path in ["drop", os.path.abspath("drop")]]
     inside = [("drop", path) for path in [".", "./", "../drop"]]
     missed = []
     for cwd, path in outside + inside:
-        for way in [is_emptied_first, is_removed_whole, is_moved, is_removed_unheard]:
+        for way in ways:
             with watching(path, cwd) as watcher:
-                write("drop/BA.txt", "END\n")
-                wait_for_report({"BA": []})
                 way(watcher)
-                os.mkdir("drop")
-                watcher.send_signal(signal.SIGCONT)
                 with contextlib.suppress(subprocess.TimeoutExpired):
                     watcher.wait(3)
                 if watcher.returncode != 2:
@@ -311,59 +357,35 @@ def the_folder_goes_in_every_way():
 
 
 def a_day_far_beyond_any_airport():
-    os.mkdir("drop")
     schedules = {airline: schedule(airline, 3000, "large") for airline in AIRLINES}
-    for airline, movements in schedules.items():
-        write(f"drop/{airline}.txt", contents(movements))
-    outcome = subprocess.run(COMMAND + ["--once"], stdout=subprocess.PIPE, stderr=subprocess.DEVNULL)
-    assert outcome.returncode == 1
-    assert outcome.stdout.decode() == "\n".join(expected_report(schedules)) + "\n\n"
+    expected = "\n".join(expected_report(schedules)) + "\n\n"
+    assert run_once(files_of(schedules), OPTIONS) == (1, expected)
 
 
-def the_largest_file():
-    os.mkdir("large")
-    write("large/BA.txt", contents(schedule("BA", 58_000, "largest")).ljust(1 << 20))
-    limits = ["--hour", "9000/9000/9000", "--quarter", "9000/9000/9000"]
-    outcome = subprocess.run([COMMAND[0], "large", *limits, "--once"], capture_output=True)
-    assert outcome.returncode == 0 and b"Movements counted: BA 58000\n" in outcome.stdout
+def the_largest_files():
+    def check(counted, **files):
+        assert all(MIB - 20_000 < len(text.encode()) <= MIB for text in files.values())
+        outcome = run_once(files, ["--hour", "9000/9000/9000", "--quarter", "9000/9000/9000"])
+        assert outcome == (0, f"Movements counted: {counted}\nWindows over a limit: 0\n\n"), counted
 
+    def flights(size, line_end="\n"):
+        return contents(schedule("BA", size, "largest")).replace("\n", line_end)
 
-def the_largest_files_with_comments():
-    """One has a comment on every line, and the other is nearly all one comment."""
-    os.mkdir("comments")
-    many = contents(schedule("BA", 29_800, "largest")).replace("\n", " # 07:00 ARR BA1\r\n")
-    assert (1 << 20) - 20_000 < len(many) <= 1 << 20
-    write("comments/BA.txt", many)
-    write("comments/LH.txt", "07:00 ARR LH1\nEND".ljust(1 << 20, "#"))
-    limits = ["--hour", "9000/9000/9000", "--quarter", "9000/9000/9000"]
-    outcome = subprocess.run([COMMAND[0], "comments", *limits, "--once"], capture_output=True)
-    assert outcome.returncode == 0
-    assert outcome.stdout == b"Movements counted: BA 29800, LH 1\nWindows over a limit: 0\n\n"
+    check("BA 58000", BA=flights(58_000).ljust(MIB))
 
+    # One has a comment on every line, and the other is nearly all one comment.
+    one_comment = "07:00 ARR LH1\nEND".ljust(MIB, "#")
+    check("BA 29800, LH 1", BA=flights(29_800, " # 07:00 ARR BA1\r\n"), LH=one_comment)
 
-def the_largest_files_with_marks():
-    """One has a byte order mark on every line, and the other is nearly all blank lines with one."""
-    os.mkdir("marks")
-    many = contents(schedule("BA", 50_000, "largest")).replace("\n", "\n\ufeff").encode()
-    assert (1 << 20) - 20_000 < len(many) <= 1 << 20
-    for name, data in [("BA", many), ("LH", "\ufeff\n".encode() * ((1 << 18) - 1) + b"END\n")]:
-        with open(f"marks/{name}.txt", "wb") as file:
-            file.write(data)
-    limits = ["--hour", "9000/9000/9000", "--quarter", "9000/9000/9000"]
-    outcome = subprocess.run([COMMAND[0], "marks", *limits, "--once"], capture_output=True)
-    assert outcome.returncode == 0
-    assert outcome.stdout == b"Movements counted: BA 50000, LH 0\nWindows over a limit: 0\n\n"
+    # One has a byte order mark on every line, and the other is nearly all blank lines with one.
+    blank_lines = "\ufeff\n" * (MIB // 4 - 1) + "END\n"
+    check("BA 50000, LH 0", BA=flights(50_000, "\n\ufeff"), LH=blank_lines)
 
 
 def check_offers(schedules, reach):
-    shutil.rmtree("drop")
-    os.mkdir("drop")
-    for airline, movements in schedules.items():
-        write(f"drop/{airline}.txt", contents(movements))
-    command = COMMAND + ["--once", "--offers", str(reach)]
-    outcome = subprocess.run(command, stdout=subprocess.PIPE, stderr=subprocess.DEVNULL, timeout=60)
-    advice = outcome.stdout.rpartition(b"Windows over a limit")[2].decode().split("\n")[1:-2]
-    assert outcome.returncode == 1 and advice == expected_advice(schedules, reach)
+    status, report = run_once(files_of(schedules), [*OPTIONS, "--offers", str(reach)])
+    advice = report.rpartition("Windows over a limit")[2].split("\n")[1:-2]
+    assert status == 1 and advice == expected_advice(schedules, reach)
 
 
 def offers_on_a_busy_day():
@@ -374,37 +396,18 @@ def offers_on_a_busy_day():
 def offers_for_the_largest_file():
     """Nearly every movement has to move, and has the whole day searched for it in vain."""
     movements = schedule("BA", 58_800, "largest")
-    assert (1 << 20) - 2000 < len(contents(movements)) <= 1 << 20
+    assert MIB - 2000 < len(contents(movements)) <= MIB
     check_offers({"BA": movements}, 1439)
     check_offers({"BA": [(0, *each[1:]) for each in movements]}, 1439)
 
 
 def main():
-    os.mkdir("drop")
-    with open("reports", "w") as out, open("log", "w") as log:
-        watcher = subprocess.Popen(COMMAND, stdout=out, stderr=log)
-    try:
-        schedules = {}
-        wait_for_report(schedules)
-        airlines_write_at_once(schedules)
-        a_writer_stalls_and_dies(schedules)
-        a_file_is_linked_into_place(schedules)
-        a_pipe_is_never_opened(schedules)
-        a_huge_file_is_held_up(schedules)
-        a_file_is_renamed_to_and_fro(schedules)
-        changes_are_lost(watcher, schedules)
-        shutil.rmtree("drop")
-        assert watcher.wait(30) == 2
-    finally:
-        watcher.kill()
+    one_watcher_sees_a_day_through()
     finished_uploads_raise_no_alarm()
     a_file_is_removed_during_a_flood()
-    the_working_folder_is_removed()
     the_folder_goes_in_every_way()
     a_day_far_beyond_any_airport()
-    the_largest_file()
-    the_largest_files_with_comments()
-    the_largest_files_with_marks()
+    the_largest_files()
     offers_on_a_busy_day()
     offers_for_the_largest_file()
 
