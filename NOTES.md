@@ -37,7 +37,6 @@
   - A misnamed file's coming or going is reported after that long, or in any report that comes sooner. One that has gone stays listed while an airline's file has just landed and hasn't been judged, since that may be the same file.
 - An open file is tried again after 2 ms, and then less and less often, down to every 250 ms. An unreadable one is tried every 250 ms.
 - A file that's renamed during a check may be in that one report under both names. One that's renamed twice during the first check may be under neither, and a running watcher then reports again.
-- A file that's rewritten through another hard link is found within about a second, by its size or time.
 - A change of a file's mode or owner only brings a report if it changes whether the file can be read.
 - Symbolic links, pipes and subfolders are never read, but a link or a pipe can be misnamed. Any of them that has an airline's name is reported as a file that can't be read, until it goes.
 - Nothing is saved. After a restart, an airline whose file is incomplete has no movements until a complete one lands.

@@ -1,32 +1,37 @@
 # Schedule Drop Capacity Watcher
 
-Watches a folder where airlines drop their schedules for a day. Whenever a complete file lands, it replaces that airline's movements, rechecks every rolling sixty and fifteen minutes, and names the flights that are beyond a limit. It runs on Linux.
+This program is for the coordinators of a busy airport, who limit how many flights may arrive and depart in any sixty minutes and in any fifteen. Each airline drops its schedule for the day into a shared folder, and replaces it as plans change. Whenever a complete file lands, the program rechecks the whole day and names the flights that are beyond a limit. It can also offer those that have to move their nearest free times. It runs on Linux.
 
 ## Running it
 
+Build the program, give it two small schedules, and check them once:
+
     stet release -o out/capacity-watcher
 
-    mkdir drop
+    mkdir -p drop
     printf '07:00 ARR BA1\n07:30 DEP BA2\nEND\n' > drop/BA.txt
     printf '07:58 ARR LH1\nnoon DEP LH2\nEND\n' > drop/LH.txt
-    out/capacity-watcher drop --hour 1/2/3 --quarter 1/1/2 2> watcher.log
+    out/capacity-watcher drop --hour 1/2/3 --quarter 1/1/2 --once 2> watcher.log
 
-`--hour` and `--quarter` give the most arrivals, departures and total movements in any sixty and any fifteen minutes. It prints a whole report at the start and after each change, until you stop it:
+The last command prints this report, and exits with 1:
 
-    Recheck at 2027-01-07T09:00:00.000000Z
     Movements counted: BA 2, LH 1
     LH.txt line 2 isn't counted: the time has to be from 00:00 to 23:59
     60 min 06:59-07:58 arrivals 2, limit 1, beyond it: 07:58 ARR LH1
     60 min 07:00-07:59 arrivals 2, limit 1, beyond it: 07:58 ARR LH1
     Windows over a limit: 2
 
-A window starts at every minute, so each fifteen minutes is checked against its own limit and as part of every hour that encloses it. A window's earliest flights use up its limit, and the rest are beyond it.
+A movement is one arrival or one departure. `--hour` and `--quarter` give the most arrivals, departures and total movements that any sixty and any fifteen minutes may hold. Each such run of minutes is a window, and one starts at every minute. So each fifteen minutes is checked against its own limit and as part of every hour that encloses it. A window's earliest flights use up its limit, and the rest are beyond it. The line that names them is called a breach.
 
-Standard error gets a log in JSON lines, with each file, bad line, recheck and breach, and with `--offers` each movement that has to move. With `--once` it prints one report, without the `Recheck at` line, so that the same folder gives the same report. The log has the time. It then exits with 0 if all is well, or with 1 for a breach, a bad line, a misnamed file or a schedule that it couldn't use. It exits with 2 for a wrong option, or if it can't read the folder or write its report. It also does so within about a second if the folder is removed or moved, or its path comes to lead to another one, so restart it when you point a link at the next day's folder.
+**To keep watching the folder, leave out `--once`.** The program then runs until you stop it, as with Ctrl-C. It prints a whole report at the start and after each change, and begins each with a line that has `Recheck at` and the time. `--once` leaves that line out, so that the same folder gives the same report.
+
+Standard error gets a log in JSON lines. It has the time of each file, bad line, recheck and breach, and with `--offers` of each movement that has to move.
+
+With `--once`, the program exits with 0 if all is well, or with 1 for a breach, a bad line, a misnamed file or a schedule that it couldn't use. With or without it, the program exits with 2 for a wrong option, or if it can't read the folder or write its report. It also does so within about a second if the folder is removed or moved, or its path comes to lead to another one, so restart it when you point a link at the next day's folder.
 
 ## Offers
 
-With `--offers MINUTES`, each report also says which movements have to move, and offers each its nearest free time. MINUTES is the furthest that one may be moved, from 0 to 1439. With `--offers 30`, the report above ends:
+With `--offers MINUTES`, each report also says which movements have to move, and offers each its nearest free time. MINUTES is the furthest that one may be moved, from 0 to 1439. Add `--offers 30` to the command above, and its report ends like this:
 
     Windows over a limit: 2
     Move 07:58 ARR LH1 to 08:00 (+2 min)
@@ -51,7 +56,7 @@ Offers are only advice. They change no file, count, breach line or exit status, 
 - What comes before the `#` is judged as it would be without the comment, so `07:00 ARR # BA2` is a bad line. A flight or an `END` inside a comment is only text.
 - Only a line feed ends a line, or counts in its number. A comment with anything but white space after a carriage return makes its whole line bad, since an editor shows that text as a line of its own. On the closing `END` or after it, that holds the file up. No other character in a comment is taken to start a new line.
 - A file can be up to 1 MiB, which is room for over 50,000 movements. A larger one can't be read.
-- The last line is `END`. While a file lacks it, is open for writing or can't be read, the airline's last complete version counts, and the report says so. The same goes for a file with a NUL byte anywhere, even in a comment, since that is what a gap in an upload looks like. So save it as ASCII or UTF-8, and not as UTF-16.
+- The last line is `END`. While a file lacks it, is open for writing or can't be read, it's held up: the airline's last complete version counts, and the report says so. The same goes for a file with a NUL byte anywhere, even in a comment, since that is what a gap in an upload looks like. So save it as ASCII or UTF-8, and not as UTF-16.
 
 Upload under a name that doesn't end in `.txt`, such as `BA.txt.part`, and then rename it. Or truncate the file and write it, as `cp` does. Don't overwrite it without truncating, as `scp` and `rsync --inplace` do: the old `END` stays, so a writer that dies leaves a mixture that looks whole. So with `scp`, upload under another name and then rename. If the file is another user's and the watcher isn't root, Linux won't say whether it's open. Such a mixture can then also be read in mid-write, and `touch -c -m` on a finished file holds it up until it's uploaded again.
 
@@ -63,18 +68,28 @@ Run the watcher on the machine whose disk holds the folder, since Linux doesn't 
 - A file has `END` and no checksum. So a mixture that ends with an old `END` passes for whole, and so does an upload that dies just after a stray `END`.
 - Other names, such as `LH.txt.part` and `LH.csv`, are only in the log. So a report can be clean while flights wait under one of them.
 - A bad line doesn't void its file. The other lines count, and every report lists the bad one until it's mended.
+- A held-up file's bad lines are those of its last complete version, with that version's line numbers.
+- `--once` can pass a day while a file is removed and written anew, as `install` does, since it may find no such file. Renaming into place avoids that.
+- Another program's write lease on one file, such as a file server may take, can hold up every report for 45 seconds.
 - Another user's file waits for its close for as long as it takes, and the report shows it as still being written.
 - A finished upload is counted within milliseconds if the watcher is idle. One that's overwritten while the watcher is busy, as with a long recheck or a slow reader of its reports, may be missed. If the next upload then dies, an older version counts as the last complete one. The same goes for the first 250 ms of another user's file that's put in place by a hard link.
 - A running watcher doesn't hear that a file has been opened for writing until something is written, nor of a change of mode that's made through another hard link. It goes on counting that file with no warning, where `--once` holds it up.
+- A rewrite through another hard link is missed if it keeps the file's size and time. Otherwise it's found within about a second.
 - Two codes are two airlines, so an airline must send under just one. A flight that's in both `BA.txt` and `BAW.txt` counts twice.
 - The files don't say which aircraft flies what, so each movement is placed on its own, even where one flight both arrives and departs. An offer may put its departure before its arrival.
 - The offers aren't always the fewest possible moves.
 
-## What's proved
+## What's proved and what's only tested
 
-The proofs cover what happens once the program looks at a file. **Finding the files, and noticing that one has come, changed or gone, is only tested.** So it isn't proved that a report takes in every file in the folder, or each one's newest version.
+Stet's compiler proves that the program does the right thing with the files that it looks at. A file counts only if it ends with `END` and wasn't being written as it was read, as far as Linux can say. It then replaces all of its airline's flights, and each of its bad lines is reported by number. A report names just the windows that are over a limit, and just the flights that are beyond it. If every offer is taken and the movements with no free time are withdrawn, no window is over a limit.
 
-For any files and any limits:
+**Finding the files, and noticing that one has come, changed or gone, is only tested.** So it isn't proved that a report takes in every file in the folder, or each one's newest version. The log, the options and some of the report's wording are only tested too.
+
+To check the proofs, run `stet prove --thorough`. To run the tests, run `stet test --thorough --scripts`.
+
+### The proofs in detail
+
+These hold for any files and any limits.
 
 - **Reading.** A file is used only if it had no writer just before its read and just after it, and had the same size, time and identity at both. Only airlines' files are read, and only in that way. No read takes more than 1 MiB.
 - **Whole files.** A file that's read gives a schedule if and only if it ends with `END` and has no NUL byte. Comments and blank lines may follow the `END`. If a file with no bad lines is cut short or has gaps, what's left is refused, or still has all of its flights.
@@ -93,13 +108,15 @@ The proofs take Linux's word about a file. Where Linux won't say whether another
 
 It isn't proved that the program never panics or runs out of memory. A few indexes and lookups are checked at run time, where only a bug could make them fail.
 
-## What's only tested
+### The tests in detail
 
-- Finding files and noticing changes. That includes counting a finished upload at once and with no false alarm, waiting 250 ms after a removal, trying a held-up file again, ending up with the report that `--once` would give, and stopping when the folder is removed or its path leads to another.
-- That a file as large as 1 MiB is accepted, and how long the offers take.
-- Matching options to their names, and refusing a wrong option.
-- The "Movements counted" line. The reason that's given for a bad line or a held-up file, and the order of those lines. Whether a held-up file's line rightly says that its last complete version counts.
-- That a comment or a byte order mark doesn't change a bad line's reason, and that a comment stays out of the report and the log.
-- The log.
+These things are only tested.
+
+- The program finds files and notices changes. It counts a finished upload at once and with no false alarm, waits 250 ms after a removal, tries a held-up file again, ends up with the report that `--once` would give, and stops when the folder is removed or its path leads to another.
+- It accepts a file as large as 1 MiB, and works out the offers for one within a minute.
+- It matches options to their names, and refuses a wrong option.
+- The "Movements counted" line is right. So are the reason that's given for a bad line or a held-up file, the order of those lines, and whether a held-up file's line says that its last complete version counts.
+- A comment or a byte order mark doesn't change a bad line's reason, and a comment stays out of the report and the log.
+- The log has what it should.
 
 The tests compare the breaches and the offers with slow models, and the whole report with a model while three airlines write, rename, link, remove and abandon their files at once. They change a file during its read, rename one at each point of a check, draw misnamed files and mixed line ends, and compare files with and without their comments and byte order marks. They draw uploads whose closes are slow, removals amid other writers, and changes after which the last report has to match `--once`. They run the real program while six airlines write at once, a writer dies, a file is renamed to and fro, writers flood the folder, the kernel drops events, and the folder is taken away. They check its offers for a full file of 1 MiB. Another user's files are only tested on a simulated disk.
